@@ -1,0 +1,128 @@
+// Reads a style file. README.md describes the language.
+part parser_steps
+
+import scan
+import unicode
+import ./geometry { Frame, Point, Segment, Trace }
+import ./hangul { Place }
+import ./style { Slot, Step, Style }
+import ./variants { Condition, Rule, Source }
+
+type Parser {
+  input: scan.Scanner,
+  lines: scan.LineIndex,
+  style: Style = Style { layouts: [], shapes: Map() },
+}
+
+// Fails with a scan.ParseError at the first mistake.
+pub fn parse(text: Str) -> Style {
+  // Editors differ in whether they write a byte-order mark, and in how they store Korean names.
+  normalized = unicode.nfc(text.trim_prefix("\u{feff}"))
+  var parser = Parser {
+    input: scan.new(normalized, scan.Comments { line: "#" }),
+    lines: scan.LineIndex.new(normalized),
+  }
+
+  while parser.input.skip_to_token() is not none { parser.definition() }
+  parser.style
+}
+
+fn Parser.definition(edit self) {
+  start = @next_offset()
+  match @word() {
+    "letter" => @letter_rule(start)
+    "part" => @part_rule(start)
+    else => fail @input.error_at(start, "expected `letter` or `part`")
+  }
+}
+
+fn Parser.letter_rule(edit self, start: Size) {
+  name_start = @next_offset()
+  name = @word()
+  if as_letter(name) is none {
+    fail @input.error_at(name_start, "expected one Korean letter, such as ㄱ or ㅏ")
+  }
+
+  rule = @variant(name, start)
+  if rule.steps.is_empty() {
+    fail @input.error_at(start, "{rule.source.name} draws nothing")
+  }
+
+  @style.shapes.get_or_insert(name, []).push(rule)
+}
+
+// Unlike a letter, a part may draw nothing, so that a variant can leave out a flourish.
+fn Parser.part_rule(edit self, start: Size) {
+  name = @new_name("part")
+  rule = @variant(name, start)
+  @style.shapes.get_or_insert(name, []).push(rule)
+}
+
+// Reads what follows a letter's or a part's name.
+fn Parser.variant(edit self, shape: Str, start: Size) -> Rule<Step> {
+  name: Text = if @peek_word() is "" { shape } else { "{shape} {@word()}" }
+  source = @new_source(name, start, @style.variants_of(shape))
+  Rule { source, condition: Condition.always(), steps: @block() }
+}
+
+// Sheets name the rule behind each shape, so no two rules may share a name.
+fn Parser.new_source<T>(self, name: Str, start: Size, others: [Rule<T>]) -> Source {
+  if others.first_where(other => other.source.name == name) is some(other) {
+    message = "{name} is already on line {other.source.line}, so give this one another name"
+    fail @input.error_at(start, message)
+  }
+
+  Source { name, line: @lines.line_at(start) }
+}
+
+fn Parser.new_name(edit self, kind: Str) -> Text {
+  start = @next_offset()
+  name = @word()
+  if name is "" | "when" {
+    fail @input.error_at(start, "expected a name for the {kind}")
+  }
+
+  if as_letter(name) is not none {
+    fail @input.error_at(start, "{name} is a letter, so it can't name a {kind}")
+  }
+
+  name
+}
+
+fn as_letter(word: Str) -> Char? {
+  [letter] = word.char_list() else return none
+  if hangul.is_letter(letter) { letter } else { none }
+}
+
+fn is_word_char(char: Char) -> Bool {
+  unicode.is_letter(char) or char.is_digit() or char is '-' | '_'
+}
+
+// Returns where the next token begins, for an error about it.
+fn Parser.next_offset(edit self) -> Size {
+  _ = @input.skip_to_token()
+  @input.offset()
+}
+
+// Returns "" if something other than a word comes next.
+fn Parser.word(edit self) -> Text {
+  _ = @input.skip_to_token()
+  @input.eat_chars_while(is_word_char)
+}
+
+fn Parser.peek_word(self) -> Text {
+  var ahead = copy @input
+  _ = ahead.skip_to_token()
+  ahead.eat_chars_while(is_word_char)
+}
+
+fn Parser.eat_keyword(edit self, keyword: Str) -> Bool {
+  if @peek_word() != keyword { return false }
+  _ = @word()
+  true
+}
+
+fn Parser.expect_keyword(edit self, keyword: Str) {
+  start = @next_offset()
+  if not @eat_keyword(keyword) { fail @input.error_at(start, "expected `{keyword}`") }
+}

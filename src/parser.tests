@@ -1,0 +1,67 @@
+fn percent(x: Int, y: Int) -> Point { Point { x: x * 10_000, y: y * 10_000 } }
+
+fn frame(left: Int, top: Int, right: Int, bottom: Int) -> Frame {
+  Frame { top_left: percent(left, top), bottom_right: percent(right, bottom) }
+}
+
+fn steps_of(body: Str) -> List<Step> {
+  parse("part sample \{ {body} }").variants_of("sample")[0].steps
+}
+
+fn mistake(text: Str) -> Text {
+  _ = parse(text) catch e { return "{e.line}:{e.column}: {e.message}" }
+  "no mistake"
+}
+
+test "a stroke joins lines and curves" {
+  expect steps_of("stroke 0,0 to 100,0 via 100,50 to 50,50 via 0,50 0,100 to 12.5,100") == [
+    :stroke(Trace {
+      start: percent(0, 0),
+      segments: [
+        :line(percent(100, 0)),
+        :quadratic(percent(100, 50), percent(50, 50)),
+        :cubic(percent(0, 50), percent(0, 100), Point { x: 125_000, y: 1_000_000 }),
+      ],
+    }),
+  ]
+}
+
+test "a step fills its rule's box, or the one that it's given" {
+  expect steps_of("draw ㄱ  draw ㄴ in 0,50 to 40,100")
+    == [:shape("ㄱ", frame(0, 0, 100, 100)), :shape("ㄴ", frame(0, 50, 40, 100))]
+  expect steps_of("stroke 0,0 to 100,50 in 20,20 to 40,40") == steps_of("stroke 20,20 to 40,30")
+}
+
+test "variants keep their names and lines, past comments and a byte-order mark" {
+  text = "\u{feff}# 기역\r\nletter ㄱ \{ draw ㄴ }\r\n\r\nletter ㄱ 흘림 \{ draw ㄴ } # flowing"
+  expect parse(text).variants_of("ㄱ").map(rule => rule.source)
+    == [Source { name: "ㄱ", line: 2 }, Source { name: "ㄱ 흘림", line: 4 }]
+}
+
+test "a mistake in a shape is reported where it is" {
+  (text, expected) = each(
+    (`letter G {}`, "1:8: expected one Korean letter, such as ㄱ or ㅏ"),
+    (`letter ㄱ {}`, "1:1: ㄱ draws nothing"),
+    (`part ㄱ {}`, "1:6: ㄱ is a letter, so it can't name a part"),
+    (`part {}`, "1:6: expected a name for the part"),
+    (`part a {} part a {}`, "1:11: a is already on line 1, so give this one another name"),
+    (`part a { draw }`, "1:15: expected the name of what to draw"),
+    (`part a { stroke 0,0 }`, "1:21: expected `to`"),
+    (`part a { stroke 0,0 to }`, "1:24: expected a number"),
+    (`part a { stroke 0,0 to 101,0 }`, "1:24: expected a number from 0 to 100"),
+    (`part a { stroke 0,-1 to 1,0 }`, "1:19: expected a number from 0 to 100"),
+    (
+      `part a { stroke 0.00001,0 }`,
+      "1:17: can't read 0.00001 as a number with up to 4 decimal places",
+    ),
+    (
+      `part a { draw ㄱ in 9,0 to 1,9 }`,
+      "1:20: a box has to go from its top left corner to its bottom right",
+    ),
+    (
+      `part a { draw ㄱ in 0,5 to 9,5 }`,
+      "1:20: a box has to go from its top left corner to its bottom right",
+    ),
+  )
+  expect mistake(text) == expected
+}

@@ -1,0 +1,91 @@
+// Reads what a rule draws. Nested boxes are resolved here, so a rule is a flat list of steps.
+part of parser
+
+// With four places, a percentage is a whole number of geometry's millionths.
+type Number = Decimal(4)
+
+const number_chars = ascii_set("0123456789.-")
+
+fn Parser.block(edit self) -> List<Step> {
+  @input.expect_token("\{")
+  var steps = List<Step>()
+  while not @input.eat_token("}") { steps.append(@step()) }
+  steps
+}
+
+fn Parser.step(edit self) -> List<Step> {
+  start = @next_offset()
+  steps: List<Step> = match @word() {
+    "stroke" => [:stroke(@trace())]
+    "draw" => [:shape(@shape_name(), geometry.full_frame)]
+    else => fail @input.error_at(start, "expected `stroke`, `draw` or `}`")
+  }
+
+  if not @eat_keyword("in") { return steps }
+  frame = @frame()
+  steps.map(step => step.placed(frame))
+}
+
+fn Parser.shape_name(edit self) -> Text {
+  start = @next_offset()
+  name = @word()
+  if name.is_empty() {
+    fail @input.error_at(start, "expected the name of what to draw")
+  }
+
+  name
+}
+
+fn Parser.trace(edit self) -> Trace {
+  start = @point()
+  var segments: List<Segment> = [@segment()]
+  while @peek_word() is "to" | "via" { segments.push(@segment()) }
+  Trace { start, segments }
+}
+
+fn Parser.segment(edit self) -> Segment {
+  if not @eat_keyword("via") { return :line(@destination()) }
+  first = @point()
+  if @input.skip_to_token() is not some('0'..='9') { return :quadratic(first, @destination()) }
+  second = @point()
+  :cubic(first, second, @destination())
+}
+
+fn Parser.destination(edit self) -> Point {
+  @expect_keyword("to")
+  @point()
+}
+
+fn Parser.frame(edit self) -> Frame {
+  start = @next_offset()
+  top_left = @point()
+  bottom_right = @destination()
+  if top_left.x >= bottom_right.x or top_left.y >= bottom_right.y {
+    fail @input.error_at(start, "a box has to go from its top left corner to its bottom right")
+  }
+
+  Frame { top_left, bottom_right }
+}
+
+fn Parser.point(edit self) -> Point {
+  x = @percentage()
+  @input.expect_token(",")
+  Point { x, y: @percentage() }
+}
+
+fn Parser.percentage(edit self) -> geometry.Fraction {
+  start = @next_offset()
+  number = @decimal<Number>()
+  geometry.Fraction.of(number.units)
+    else fail @input.error_at(start, "expected a number from 0 to 100")
+}
+
+fn Parser.decimal<D: Decimal>(edit self) -> D {
+  start = @next_offset()
+  digits = @input.eat_while(number_chars)
+  if digits.is_empty() { fail @input.error_at(start, "expected a number") }
+  D.read(digits) else fail @input.error_at(
+    start,
+    "can't read {digits} as a number with up to {D.places} decimal places",
+  )
+}
