@@ -1,5 +1,5 @@
 // Reads a style file. README.md describes the language.
-part parser_steps
+part parser_conditions, parser_steps
 
 import scan
 import unicode
@@ -11,6 +11,7 @@ import ./variants { Condition, Rule, Source }
 type Parser {
   input: scan.Scanner,
   lines: scan.LineIndex,
+  groups: Map<Text, List<Char>> = Map(),
   style: Style = Style { layouts: [], shapes: Map() },
 }
 
@@ -30,9 +31,10 @@ pub fn parse(text: Str) -> Style {
 fn Parser.definition(edit self) {
   start = @next_offset()
   match @word() {
+    "group" => @group()
     "letter" => @letter_rule(start)
     "part" => @part_rule(start)
-    else => fail @input.error_at(start, "expected `letter` or `part`")
+    else => fail @input.error_at(start, "expected `group`, `letter` or `part`")
   }
 }
 
@@ -60,9 +62,9 @@ fn Parser.part_rule(edit self, start: Size) {
 
 // Reads what follows a letter's or a part's name.
 fn Parser.variant(edit self, shape: Str, start: Size) -> Rule<Step> {
-  name: Text = if @peek_word() is "" { shape } else { "{shape} {@word()}" }
+  name: Text = if @peek_word() is "" | "when" { shape } else { "{shape} {@word()}" }
   source = @new_source(name, start, @style.variants_of(shape))
-  Rule { source, condition: Condition.always(), steps: @block() }
+  Rule { source, condition: @condition(), steps: @block() }
 }
 
 // Sheets name the rule behind each shape, so no two rules may share a name.

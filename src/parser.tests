@@ -1,3 +1,5 @@
+import ./variants
+
 fn percent(x: Int, y: Int) -> Point { Point { x: x * 10_000, y: y * 10_000 } }
 
 fn frame(left: Int, top: Int, right: Int, bottom: Int) -> Frame {
@@ -62,6 +64,49 @@ test "a mistake in a shape is reported where it is" {
       `part a { draw ㄱ in 0,5 to 9,5 }`,
       "1:20: a box has to go from its top left corner to its bottom right",
     ),
+  )
+  expect mistake(text) == expected
+}
+
+// Lists where in 가, 고, 곰 and 놀 a condition holds.
+fn where_met(condition: Str) -> Text {
+  groups = `group lips { ㅁ ㅂ ㅃ }  group flat { ㅗ ㅜ }  group soft { lips ㄴ ㄹ }`
+  rule = parse("{groups} part a when {condition} \{}").variants_of("a")[0]
+  var found = List<Text>()
+  for syllable in hangul.read_syllables("가고곰놀") {
+    places = Place.all.filter(place => rule.condition.matches(variants.Context { syllable, place }))
+    if places.is_empty() { continue }
+    found.push("{syllable.composed()}:" + places.map(place => place.name[..1]).join(""))
+  }
+
+  found.join(" ")
+}
+
+test "a condition tests a shape's neighbors and its own place" {
+  expect where_met("vowel flat") == "고:iv 곰:ivf 놀:ivf"
+  expect where_met("vowel not flat ㅓ") == "가:iv"
+  expect where_met("initial soft") == "놀:ivf"
+  expect where_met("final any") == "곰:ivf 놀:ivf"
+  expect where_met("final none ㄹ") == "가:iv 고:iv 놀:ivf"
+  expect where_met("final not lips") == "가:iv 고:iv 놀:ivf"
+  expect where_met("as final") == "곰:f 놀:f"
+  expect where_met("as initial final and initial ㄱ and vowel ㅗ") == "고:i 곰:if"
+  expect where_met("final soft and final not ㅁ") == "놀:ivf"
+}
+
+test "a mistake in a condition is reported where it is" {
+  (text, expected) = each(
+    (`part a when {}`, "1:13: expected `initial`, `vowel`, `final` or `as`"),
+    (`part a when vowel {}`, "1:19: expected a letter or a group"),
+    (`part a when vowel flat {}`, "1:19: flat isn't one letter, or a group that's defined above"),
+    (`part a when vowel ㄱ {}`, "1:19: ㄱ can't be a syllable's vowel"),
+    (`part a when final ㄸ {}`, "1:19: ㄸ can't be a syllable's final"),
+    (`part a when as first {}`, "1:16: expected `initial`, `vowel` or `final`"),
+    (`part a when as final and final none {}`, "1:8: no syllable meets this condition"),
+    (`part a when vowel ㅏ and vowel ㅓ {}`, "1:8: no syllable meets this condition"),
+    (`part a when initial not any {}`, "1:8: no syllable meets this condition"),
+    (`group g { ㄱ } group g { ㄴ }`, "1:21: there's already a group named g"),
+    (`group any { ㄱ }`, "1:7: `any` has a meaning in conditions, so it can't name a group"),
   )
   expect mistake(text) == expected
 }

@@ -48,12 +48,12 @@ pub fn Condition.keep_places(edit self, places: [Place]) {
   @places_and_finals.retain(((place, _)) => places.has(place))
 }
 
-// Keeps only the syllables that have one of these letters in a place. `none` is for no final.
-pub fn Condition.keep_letters(edit self, place: Place, letters: [Char?]) {
+// Keeps only the syllables whose letter in a place passes a test, which gets none for no final.
+pub fn Condition.keep_letters(edit self, place: Place, is_kept: fn(Char?) -> Bool) {
   match place {
-    :initial => @initials.retain(initial => letters.has(initial))
-    :vowel => @vowels.retain(vowel => letters.has(vowel))
-    :final => @places_and_finals.retain(((_, final)) => letters.has(final))
+    :initial => @initials.retain(initial => is_kept(initial))
+    :vowel => @vowels.retain(vowel => is_kept(vowel))
+    :final => @places_and_finals.retain(((_, final)) => is_kept(final))
   }
 }
 

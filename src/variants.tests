@@ -4,7 +4,7 @@ fn context(block: Str, place: Place = :initial) -> Context {
 
 fn having(place: Place, letters: Str) -> Condition {
   var condition = Condition.always()
-  condition.keep_letters(place, letters.char_list().map(letter => some(letter)))
+  condition.keep_letters(place, letter => letter is some(char) and letters.char_list().has(char))
   condition
 }
 
@@ -37,7 +37,7 @@ test "conditions that only overlap tie, until a narrower one settles it" {
   expect choose_among(conditions, context("곰")) == :tie([1, 2])
 
   var both = having(:vowel, "ㅗ")
-  both.keep_letters(:final, ['ㅁ'])
+  both.keep_letters(:final, final => final == 'ㅁ')
   conditions.push(both)
   expect choose_among(conditions, context("곰")) == :winner(3)
   expect choose_among(conditions, context("곤")) == :tie([1, 2])
@@ -57,6 +57,6 @@ test "being the final is more specific than having a final" {
 test "nothing is the final of a syllable that has none" {
   var condition = drawn_as(:final)
   expect not condition.is_impossible()
-  condition.keep_letters(:final, [none])
+  condition.keep_letters(:final, final => final is none)
   expect condition.is_impossible()
 }
