@@ -24,7 +24,12 @@ pub fn parse(text: Str) -> Style {
     lines: scan.LineIndex.new(normalized),
   }
 
-  while parser.input.skip_to_token() is not none { parser.definition() }
+  while parser.input.skip_to_token() is not none {
+    parser.definition() catch TooDeep {} {
+      fail parser.input.error("boxes are nested more than {style.max_nesting} deep")
+    }
+  }
+
   parser.style
 }
 

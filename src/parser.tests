@@ -110,3 +110,29 @@ test "a mistake in a condition is reported where it is" {
   )
   expect mistake(text) == expected
 }
+
+test "a box is shared out in proportion, and strips can nest" {
+  expect steps_of(
+    `across { 2: draw ㄱ  1: gap  2: down { 0.5: draw ㄴ  1.5: { draw ㄷ draw ㄹ } } }`
+  )
+    == [
+      :shape("ㄱ", frame(0, 0, 40, 100)),
+      :shape("ㄴ", frame(60, 0, 100, 25)),
+      :shape("ㄷ", frame(60, 25, 100, 100)),
+      :shape("ㄹ", frame(60, 25, 100, 100)),
+    ]
+  expect steps_of(`down { 1: gap  1: draw ㄱ in 50,0 to 100,100 } in 0,0 to 50,50`)
+    == [:shape("ㄱ", frame(25, 25, 50, 50))]
+  expect steps_of(`down { 1: stroke 0,0 to 100,0  3: stroke 0,0 to 0,100 }`)
+    == steps_of("stroke 0,0 to 100,0  stroke 0,25 to 0,100")
+}
+
+test "shares have to be positive and add up" {
+  expect mistake(`part a { down { 0: gap } }`) == "1:17: a share has to be above 0"
+  expect mistake(`part a { down { 900000000000000: gap 900000000000000: gap } }`)
+    == "1:38: the shares are too large to add up"
+}
+
+test "endless nesting is refused" {
+  expect mistake("part a " + "\{".repeat(100_000)).ends_with("boxes are nested more than 1000 deep")
+}

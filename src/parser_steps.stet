@@ -4,6 +4,9 @@ part of parser
 // With four places, a percentage is a whole number of geometry's millionths.
 type Number = Decimal(4)
 
+// `from` and `to` are running totals of the shares.
+type Strip { from: Int, to: Int, steps: List<Step> }
+
 const number_chars = ascii_set("0123456789.-")
 
 fn Parser.block(edit self) -> List<Step> {
@@ -14,16 +17,42 @@ fn Parser.block(edit self) -> List<Step> {
 }
 
 fn Parser.step(edit self) -> List<Step> {
+  max_depth style.max_nesting
+
   start = @next_offset()
   steps: List<Step> = match @word() {
     "stroke" => [:stroke(@trace())]
     "draw" => [:shape(@shape_name(), geometry.full_frame)]
-    else => fail @input.error_at(start, "expected `stroke`, `draw` or `}`")
+    "across" => @strips(:across)
+    "down" => @strips(:down)
+    "" if @input.peek_byte() == '{' => @block()
+    else => fail @input.error_at(start, "expected `stroke`, `draw`, `across`, `down` or `}`")
   }
 
   if not @eat_keyword("in") { return steps }
   frame = @frame()
   steps.map(step => step.placed(frame))
+}
+
+// Reads a list such as `{ 2: draw ㄱ  1: gap  2: draw ㄱ }`, which shares out a box along an axis.
+fn Parser.strips(edit self, axis: geometry.Axis) -> List<Step> {
+  @input.expect_token("\{")
+  var strips = List<Strip>(), total = 0
+  while not @input.eat_token("}") {
+    start = @next_offset()
+    share = @decimal<Number>().units
+    if share <= 0 { fail @input.error_at(start, "a share has to be above 0") }
+    end = total.checked_add(share)
+      else fail @input.error_at(start, "the shares are too large to add up")
+    @input.expect_token(":")
+    if not @eat_keyword("gap") { strips.push(Strip { from: total, to: end, steps: @step() }) }
+    total = end
+  }
+
+  strips.flat_map(strip => {
+    frame = geometry.strip(axis, strip.from, strip.to, total)
+    strip.steps.map(step => step.placed(frame))
+  })
 }
 
 fn Parser.shape_name(edit self) -> Text {

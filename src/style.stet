@@ -3,6 +3,10 @@ import ./geometry { Frame, Trace }
 import ./hangul { Place }
 import ./variants { Rule }
 
+// Boxes and parts are followed by recursion. This is far deeper than a style needs, and fits the
+// stack.
+pub const max_nesting = 1000
+
 // One thing that a letter or a part does: a stroke of its own, or another shape in a frame.
 pub type Step = stroke(Trace) | shape(Text, Frame)
 
