@@ -1,6 +1,7 @@
 // Reads a style file. README.md describes the language.
-part parser_conditions, parser_steps
+part parser_conditions, parser_links, parser_steps
 
+import graph
 import scan
 import unicode
 import ./geometry { Frame, Point, Segment, Trace }
@@ -12,7 +13,8 @@ type Parser {
   input: scan.Scanner,
   lines: scan.LineIndex,
   groups: Map<Text, List<Char>> = Map(),
-  style: Style = Style { layouts: [], shapes: Map() },
+  shapes: Map<Text, List<Rule<Step>>> = Map(),
+  links: List<Link> = [],
 }
 
 // Fails with a scan.ParseError at the first mistake.
@@ -30,7 +32,8 @@ pub fn parse(text: Str) -> Style {
     }
   }
 
-  parser.style
+  parser.check_links()
+  Style { layouts: [], shapes: parser.shapes }
 }
 
 fn Parser.definition(edit self) {
@@ -55,21 +58,26 @@ fn Parser.letter_rule(edit self, start: Size) {
     fail @input.error_at(start, "{rule.source.name} draws nothing")
   }
 
-  @style.shapes.get_or_insert(name, []).push(rule)
+  @shapes.get_or_insert(name, []).push(rule)
 }
 
 // Unlike a letter, a part may draw nothing, so that a variant can leave out a flourish.
 fn Parser.part_rule(edit self, start: Size) {
   name = @new_name("part")
   rule = @variant(name, start)
-  @style.shapes.get_or_insert(name, []).push(rule)
+  @shapes.get_or_insert(name, []).push(rule)
 }
 
 // Reads what follows a letter's or a part's name.
 fn Parser.variant(edit self, shape: Str, start: Size) -> Rule<Step> {
   name: Text = if @peek_word() is "" | "when" { shape } else { "{shape} {@word()}" }
-  source = @new_source(name, start, @style.variants_of(shape))
-  Rule { source, condition: @condition(), steps: @block() }
+  source = @new_source(name, start, @shapes.get_or_insert(shape, []))
+  rule = Rule { source, condition: @condition(), steps: @block() }
+  for step in rule.steps {
+    if step is :shape(to, _) { @links.push(Link { from: shape, to, offset: start }) }
+  }
+
+  rule
 }
 
 // Sheets name the rule behind each shape, so no two rules may share a name.

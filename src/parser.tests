@@ -7,7 +7,9 @@ fn frame(left: Int, top: Int, right: Int, bottom: Int) -> Frame {
 }
 
 fn steps_of(body: Str) -> List<Step> {
-  parse("part sample \{ {body} }").variants_of("sample")[0].steps
+  letters =
+    "ㄱㄴㄷㄹ".char_list().map(letter => "letter {letter} \{ stroke 0,0 to 9,9 }").join("\n")
+  parse("part sample \{ {body} } {letters}").variants_of("sample")[0].steps
 }
 
 fn mistake(text: Str) -> Text {
@@ -35,7 +37,8 @@ test "a step fills its rule's box, or the one that it's given" {
 }
 
 test "variants keep their names and lines, past comments and a byte-order mark" {
-  text = "\u{feff}# 기역\r\nletter ㄱ \{ draw ㄴ }\r\n\r\nletter ㄱ 흘림 \{ draw ㄴ } # flowing"
+  text =
+    "\u{feff}# 기역\r\nletter ㄱ \{ draw a }\r\n\r\nletter ㄱ 흘림 \{ draw a } part a \{} # end"
   expect parse(text).variants_of("ㄱ").map(rule => rule.source)
     == [Source { name: "ㄱ", line: 2 }, Source { name: "ㄱ 흘림", line: 4 }]
 }
@@ -135,4 +138,25 @@ test "shares have to be positive and add up" {
 
 test "endless nesting is refused" {
   expect mistake("part a " + "\{".repeat(100_000)).ends_with("boxes are nested more than 1000 deep")
+}
+
+test "every shape that's drawn has to be defined, and none may contain itself" {
+  expect mistake(`part a { draw b } part b {}`) == "no mistake"
+  expect mistake(`part a {} part b { draw c }`) == "1:11: b draws c, which isn't defined"
+  expect mistake(`letter ㄲ { draw ㄱ }`) == "1:1: ㄲ draws ㄱ, which isn't defined"
+  expect mistake(`part a { draw a }`) == "1:1: a is drawn inside itself, by way of a"
+  expect mistake(
+    `part c { draw a } part a { draw b } part b {} part b low when as final { draw a }`
+  ) == "1:19: a is drawn inside itself, by way of b"
+}
+
+fn chain_of_parts(length: Int) -> Text {
+  var text = `part p1 {}`
+  for at in 1..length { text.add("\npart p{at + 1} \{ draw p{at} }") }
+  text
+}
+
+test "parts nest up to the limit" {
+  expect mistake(chain_of_parts(1000)) == "no mistake"
+  expect mistake(chain_of_parts(1001)) == "1001:1: parts are nested more than 1000 deep"
 }
