@@ -13,6 +13,7 @@ type Parser {
   input: scan.Scanner,
   lines: scan.LineIndex,
   groups: Map<Text, List<Char>> = Map(),
+  layouts: List<Rule<Slot>> = [],
   shapes: Map<Text, List<Rule<Step>>> = Map(),
   links: List<Link> = [],
 }
@@ -33,16 +34,50 @@ pub fn parse(text: Str) -> Style {
   }
 
   parser.check_links()
-  Style { layouts: [], shapes: parser.shapes }
+  Style { layouts: parser.layouts, shapes: parser.shapes }
 }
 
 fn Parser.definition(edit self) {
   start = @next_offset()
   match @word() {
     "group" => @group()
+    "layout" => @layout_rule(start)
     "letter" => @letter_rule(start)
     "part" => @part_rule(start)
-    else => fail @input.error_at(start, "expected `group`, `letter` or `part`")
+    else => fail @input.error_at(start, "expected `group`, `layout`, `letter` or `part`")
+  }
+}
+
+fn Parser.layout_rule(edit self, start: Size) {
+  source = @new_source(@new_name("layout"), start, @layouts)
+  condition = @condition(allows_as: false)
+  var slots = List<Slot>()
+  for step in @block() {
+    slot = as_slot(step)
+      else fail @input.error_at(start, "a layout can only draw `initial`, `vowel` and `final`")
+
+    slots.push(slot)
+  }
+
+  layout = Rule { source, condition, steps: slots }
+  if style.flaw_of(layout) is some(flaw) {
+    fail @input.error_at(start, "layout {source.name} {describe(flaw)}")
+  }
+
+  @layouts.push(layout)
+}
+
+fn as_slot(step: Step) -> Slot? {
+  :shape(name, frame) = step else return none
+  Slot { place: try Place.from_name(name), frame }
+}
+
+fn describe(flaw: style.LayoutFlaw) -> Text {
+  match flaw {
+    :repeats(place) => "draws the {place.name} more than once"
+    :omits(:final) => "doesn't draw the final, so its condition needs `final none`"
+    :omits(place) => "doesn't draw the {place.name}"
+    :draws_absent_final => "draws the final, so its condition needs `final any`"
   }
 }
 
@@ -72,7 +107,7 @@ fn Parser.part_rule(edit self, start: Size) {
 fn Parser.variant(edit self, shape: Str, start: Size) -> Rule<Step> {
   name: Text = if @peek_word() is "" | "when" { shape } else { "{shape} {@word()}" }
   source = @new_source(name, start, @shapes.get_or_insert(shape, []))
-  rule = Rule { source, condition: @condition(), steps: @block() }
+  rule = Rule { source, condition: @condition(allows_as: true), steps: @block() }
   for step in rule.steps {
     if step is :shape(to, _) { @links.push(Link { from: shape, to, offset: start }) }
   }

@@ -160,3 +160,40 @@ test "parts nest up to the limit" {
   expect mistake(chain_of_parts(1000)) == "no mistake"
   expect mistake(chain_of_parts(1001)) == "1001:1: parts are nested more than 1000 deep"
 }
+
+test "a layout puts each letter in a frame" {
+  layout =
+    parse(`layout beside when final none { across { 3: draw initial  2: draw vowel } }`).layouts[0]
+  expect layout.source == Source { name: "beside", line: 1 }
+  expect layout.steps == [
+    Slot { place: :initial, frame: frame(0, 0, 60, 100) },
+    Slot { place: :vowel, frame: frame(60, 0, 100, 100) },
+  ]
+}
+
+test "a layout that would lose or repeat a letter is refused" {
+  (rest, expected) = each(
+    (`when final none { draw vowel }`, "doesn't draw the initial"),
+    (`when final none { draw initial }`, "doesn't draw the vowel"),
+    (`when final none { draw initial draw vowel draw vowel }`, "draws the vowel more than once"),
+    (
+      `when final any { draw initial draw vowel draw final draw final }`,
+      "draws the final more than once",
+    ),
+    (
+      `when final none ㄴ { draw initial draw vowel }`,
+      "doesn't draw the final, so its condition needs `final none`",
+    ),
+    (
+      `{ draw initial draw vowel draw final }`,
+      "draws the final, so its condition needs `final any`",
+    ),
+  )
+  expect mistake("layout a {rest}") == "1:1: layout a {expected}"
+}
+
+test "a layout has no strokes or place of its own" {
+  expected = "1:1: a layout can only draw `initial`, `vowel` and `final`"
+  expect mistake(each(`layout a { stroke 0,0 to 1,1 }`, `layout a { draw ㄱ }`)) == expected
+  expect mistake(`layout a when as final {}`) == "1:15: `as` is for letters and parts, not layouts"
+}

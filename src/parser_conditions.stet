@@ -14,7 +14,10 @@ fn Parser.group(edit self) {
 
   @input.expect_token("\{")
   var letters = List<Char>()
-  while not @input.eat_token("}") { letters.append(@letter_or_group()) }
+  while not @input.eat_token("}") {
+    for letter in @letter_or_group() { letters.push_unique(letter) }
+  }
+
   @groups[name] = letters
 }
 
@@ -27,12 +30,13 @@ fn Parser.letter_or_group(edit self) -> List<Char> {
     else fail @input.error_at(start, "{word} isn't one letter, or a group that's defined above")
 }
 
-fn Parser.condition(edit self) -> Condition {
+// A layout is for a whole syllable, so `as` would mean nothing there.
+fn Parser.condition(edit self, allows_as: Bool) -> Condition {
   var condition = Condition.always()
   start = @next_offset()
   if not @eat_keyword("when") { return condition }
-  @clause(edit condition)
-  while @eat_keyword("and") { @clause(edit condition) }
+  @clause(edit condition, allows_as)
+  while @eat_keyword("and") { @clause(edit condition, allows_as) }
   if condition.is_impossible() {
     fail @input.error_at(start, "no syllable meets this condition")
   }
@@ -40,8 +44,13 @@ fn Parser.condition(edit self) -> Condition {
   condition
 }
 
-fn Parser.clause(edit self, edit condition: Condition) {
+fn Parser.clause(edit self, edit condition: Condition, allows_as: Bool) {
+  start = @next_offset()
   if @eat_keyword("as") {
+    if not allows_as {
+      fail @input.error_at(start, "`as` is for letters and parts, not layouts")
+    }
+
     var places: List<Place> = [@place("expected `initial`, `vowel` or `final`")]
     while @is_in_clause() {
       places.push(@place("expected `initial`, `vowel`, `final` or `and`"))

@@ -16,6 +16,26 @@ pub data Slot { place: Place, frame: Frame }
 pub data Style {
   layouts: List<Rule<Slot>>,
   shapes: Map<Text, List<Rule<Step>>>,  // the variants of each letter and part, by its name
+} where layouts.all(layout => flaw_of(layout) is none)
+
+// How a layout would lose or repeat a letter in some syllable that it's for.
+pub type LayoutFlaw = repeats(Place) | omits(Place) | draws_absent_final
+
+pub fn flaw_of(layout: Rule<Slot>) -> LayoutFlaw? {
+  if times_drawn(layout, :initial) == 0 { return :omits(:initial) }
+  if times_drawn(layout, :vowel) == 0 { return :omits(:vowel) }
+  if Place.all.first_where(place => times_drawn(layout, place) > 1) is some(place) {
+    return :repeats(place)
+  }
+
+  draws_final = times_drawn(layout, :final) == 1
+  if draws_final and layout.condition.allows(has_final: false) { return :draws_absent_final }
+  if not draws_final and layout.condition.allows(has_final: true) { return :omits(:final) }
+  none
+}
+
+fn times_drawn(layout: Rule<Slot>, place: Place) -> Int {
+  layout.steps.count(slot => slot.place == place)
 }
 
 // A style needn't define every letter, so this may be empty.

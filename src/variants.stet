@@ -43,6 +43,15 @@ pub fn Condition.is_impossible(self) -> Bool {
   @initials.is_empty() or @vowels.is_empty() or @places_and_finals.is_empty()
 }
 
+// Returns whether it holds for any syllable that has a final, or for any that has none.
+pub fn Condition.allows(self, has_final: Bool) -> Bool {
+  claim every context: Context {
+    if @matches(context) and (context.syllable.final is not none) == has_final { result }
+  }
+
+  @places_and_finals.any(((_, final)) => (final is not none) == has_final)
+}
+
 // Keeps only the contexts in which the shape is drawn in one of these places.
 pub fn Condition.keep_places(edit self, places: [Place]) {
   @places_and_finals.retain(((place, _)) => places.has(place))
