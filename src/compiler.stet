@@ -1,0 +1,179 @@
+// Expands a syllable into its strokes, by a style's rules.
+import ./geometry { Frame, Trace }
+import ./hangul { Place, Syllable }
+import ./style { Slot, Step, Style, max_nesting }
+import ./variants { Context, Rule, Source }
+
+pub data Stroke {
+  trace: Trace,
+  place: Place,
+  sources: List<Source>,  // the letter's rule, and then those of the parts that led to this stroke
+}
+
+// The strokes are in writing order, and are measured within the block.
+pub data Block { syllable: Syllable, layout: Source, strokes: List<Stroke> }
+
+// What a rule is needed for.
+pub type Subject = layout | shape(Text)
+
+pub type Problem = no_rule(Subject) | tie(Subject, List<Source>)
+
+// A layout has no place of its own, and its condition can't test one, so any place would do.
+pub fn layout_context(syllable: Syllable) -> Context { Context { syllable, place: :initial } }
+
+pub fn compile(style: Style, syllable: Syllable) -> Block {
+  claim if succeeds {
+    result.syllable == syllable and any at in 0..style.layouts.size {
+      variants.is_most_specific(style.layouts, at, layout_context(syllable))
+        and result.layout == style.layouts[at].source
+        and result.strokes
+          == style.layouts[at].steps.flat_map(slot => slot_strokes(style, syllable, slot))
+    }
+  }
+
+  // It fails just when the layout, or a shape at any depth, has no single most specific rule.
+  claim succeeds
+    == (variants.choose(style.layouts, layout_context(syllable)) is :winner(at)
+      and every slot in style.layouts[at].steps { is_slot_settled(style, syllable, slot) })
+
+  // No stroke strays from the box that the layout gave its letter.
+  claim if succeeds {
+    variants.choose(style.layouts, layout_context(syllable)) is :winner(at)
+      and every stroke in result.strokes {
+        any slot in style.layouts[at].steps {
+          slot.place == stroke.place and stroke.trace.is_inside(slot.frame)
+        }
+      }
+  }
+
+  layout = style.layouts[winner(style.layouts, :layout, layout_context(syllable))]
+  var strokes = List<Stroke>()
+  for at, slot in layout.steps {
+    invariant strokes == layout.steps[..at].flat_map(done => slot_strokes(style, syllable, done))
+
+    invariant every done in layout.steps[..at] { is_slot_settled(style, syllable, done) }
+    invariant every stroke in strokes {
+      any done in layout.steps {
+        done.place == stroke.place and stroke.trace.is_inside(done.frame)
+      }
+    }
+
+    letter = syllable.letter(slot.place) else panic("a layout draws only letters that are there")
+    inner = expand(style, "{letter}", Context { syllable, place: slot.place }, max_nesting)
+    strokes.append(inner.map(stroke => stroke.placed(slot.frame)))
+  }
+
+  Block { syllable, layout: layout.source, strokes }
+}
+
+// Whichever layout wins, it has one slot for each letter of the syllable, and no others.
+pub proof fn each_letter_is_drawn_once(style: Style, syllable: Syllable, at: Size, place: Place) {
+  require variants.is_most_specific(style.layouts, at, layout_context(syllable))
+  claim style.layouts[at].steps.count(slot => slot.place == place)
+    == if syllable.letter(place) is none { 0 } else { 1 }
+}
+
+fn winner<T>(rules: [Rule<T>], subject: Subject, context: Context) -> Size {
+  claim succeeds == (variants.choose(rules, context) is :winner(_))
+  claim if succeeds {
+    variants.choose(rules, context) == :winner(result) and result < rules.size
+  }
+
+  match variants.choose(rules, context) {
+    :winner(at) => at
+    :tie(tied) => fail Problem.tie(subject, tied.map(at => rules[at].source))
+    :no_match => fail Problem.no_rule(subject)
+  }
+}
+
+// Returns a shape's strokes, measured within its own box. The parser has limited how deep parts go.
+fn expand(style: Style, name: Str, context: Context, levels: Size) -> List<Stroke> {
+  require levels > 0
+  claim if succeeds { result == shape_strokes(style, name, context, levels) }
+  claim if succeeds {
+    every stroke in result { stroke.place == context.place }
+  }
+
+  claim succeeds == is_settled(style, name, context, levels)
+
+  rules = style.variants_of(name)
+  rule = rules[winner(rules, :shape(name), context)]
+  var strokes = List<Stroke>()
+  for at, step in rule.steps {
+    invariant strokes
+      == rule.steps[..at].flat_map(done => step_strokes(style, done, context, levels - 1))
+
+    invariant every stroke in strokes { stroke.place == context.place }
+    invariant every done in rule.steps[..at] {
+      if done is :shape(inner, _) { is_settled(style, inner, context, levels - 1) }
+    }
+
+    match step {
+      :stroke(trace) => strokes.push(Stroke { trace, place: context.place, sources: [] })
+      :shape(inner, frame) => {
+        strokes.append(
+          expand(style, inner, context, levels - 1).map(stroke => stroke.placed(frame))
+        )
+      }
+    }
+  }
+
+  strokes.map(stroke => stroke.credited_to(rule.source))
+}
+
+fn Stroke.placed(self, frame: Frame) -> Stroke {
+  claim result.trace == @trace.placed(frame) and result.trace.is_inside(frame)
+  claim result.place == @place and result.sources == @sources
+
+  Stroke { ..self, trace: @trace.placed(frame) }
+}
+
+fn Stroke.credited_to(self, source: Source) -> Stroke {
+  claim result.sources == [source] + @sources
+  claim result.trace == @trace and result.place == @place
+
+  Stroke { ..self, sources: [source] + @sources }
+}
+
+// These three say what a style means: the steps of each winning rule, once each and in order.
+spec fn slot_strokes(style: Style, syllable: Syllable, slot: Slot) -> [Stroke] {
+  letter = syllable.letter(slot.place) else return []
+  shape_strokes(style, "{letter}", Context { syllable, place: slot.place }, max_nesting)
+    .map(stroke => stroke.placed(slot.frame))
+}
+
+spec fn shape_strokes(style: Style, name: Str, context: Context, levels: Int) -> [Stroke] {
+  decreases 2 * max(levels, 0)
+
+  if levels <= 0 { return [] }
+  rules = style.variants_of(name)
+  :winner(at) = variants.choose(rules, context) else return []
+  rules[at].steps
+    .flat_map(step => step_strokes(style, step, context, levels - 1))
+    .map(stroke => stroke.credited_to(rules[at].source))
+}
+
+spec fn step_strokes(style: Style, step: Step, context: Context, levels: Int) -> [Stroke] {
+  decreases 2 * max(levels, 0) + 1
+
+  match step {
+    :stroke(trace) => [Stroke { trace, place: context.place, sources: [] }]
+    :shape(name, frame) =>
+      shape_strokes(style, name, context, levels).map(stroke => stroke.placed(frame))
+  }
+}
+
+spec fn is_slot_settled(style: Style, syllable: Syllable, slot: Slot) -> Bool {
+  syllable.letter(slot.place) is some(letter)
+    and is_settled(style, "{letter}", Context { syllable, place: slot.place }, max_nesting)
+}
+
+// Whether a shape, and all that it draws, has a winning rule.
+spec fn is_settled(style: Style, name: Str, context: Context, levels: Int) -> Bool {
+  decreases levels
+
+  rules = style.variants_of(name)
+  levels > 0 and variants.choose(rules, context) is :winner(at) and every step in rules[at].steps {
+    if step is :shape(inner, _) { is_settled(style, inner, context, levels - 1) }
+  }
+}
