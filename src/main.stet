@@ -6,11 +6,13 @@ import ./hangul { Syllable }
 import ./parser
 import ./report
 import ./style { Style }
+import ./survey
 
 // Turns Korean syllables into brush strokes, in the style that a file defines. Write syllables as
 // ㅎㅏㄴ or 한. If none are given, they're read from standard input.
 type Command =
   | explain(style: cli.File, syllables: List<Text>)  // list the rules behind each stroke
+  | check(style: cli.File)  // try every syllable, and report ties, gaps and unused rules
 
 Command is cli.Cli
 
@@ -60,13 +62,21 @@ fn print(text: Str) {
   io.with_stdout(add => add(text)) catch e { fail Failure.write_failed(e.unquoted()) }
 }
 
-fn run(command: Command) {
+// Returns the exit code.
+fn run(command: Command) -> u8 {
   match command {
     :explain(file, syllables) => {
       blocks = compile_all(read_style(file), read_syllables(syllables))
       print(blocks.map(report.explanation).join("\n"))
     }
+    :check(file) => {
+      found = survey.survey(read_style(file))
+      print(found.summary())
+      if not found.problems.is_empty() { return 1 }
+    }
   }
+
+  0
 }
 
 fn main() -> u8 {
@@ -79,8 +89,6 @@ fn main() -> u8 {
     }
 
     io.print_error(message)
-    return exit_code
+    exit_code
   }
-
-  0
 }

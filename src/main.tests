@@ -68,3 +68,14 @@ test "bad input has a message and an exit code" with scenarios {
       == CommandResult { exit_code: 2, stderr: "absent: no such file or folder\n" }
   })
 }
+
+test "check reports on the whole style" with scenarios {
+  with_tool(() => {
+    checked = run_command("check small")
+    expect checked.exit_code == 1 and checked.stderr == ""
+    expect checked.stdout.contains(
+      "can't draw 거 걱 걲 걳 건 걵 and 40 more: these rules for ㄱ tie\n"
+    )
+    expect checked.stdout.ends_with("\n2 of 11,172 syllables can be drawn.\n")
+  })
+}

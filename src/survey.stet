@@ -1,0 +1,95 @@
+// Tries a style on every syllable, to find its ties, its gaps and the rules that are never used.
+import ./compiler { Problem, Subject }
+import ./hangul { Place, Syllable }
+import ./report { Problems }
+import ./style { Style }
+import ./variants { Context, Rule, Source }
+
+pub data Survey {
+  syllable_count: Int,
+  drawable_count: Int,
+  problems: Problems,
+  unused: List<Source>,  // in the order of the file
+}
+
+// The compiler stops at a syllable's first problem. This goes on, so that a letter that hasn't been
+// defined yet can't hide a tie in the next one.
+type Search { problems: Problems = Map(), reached: Set<Source> = Set() }
+
+pub fn survey(style: Style) -> Survey {
+  syllables = hangul.all_syllables()
+  var search = Search {}
+  for syllable in syllables {
+    _ = search.candidates(style.layouts, :layout, compiler.layout_context(syllable))
+    for place in Place.all {
+      if syllable.letter(place) is some(letter) {
+        search.visit(style, letter, Context { syllable, place })
+      }
+    }
+  }
+
+  var undrawable = Set<Syllable>()
+  for _, blocked in search.problems { undrawable.extend(blocked) }
+  Survey {
+    syllable_count: syllables.size,
+    drawable_count: syllables.size - undrawable.size,
+    problems: search.problems,
+    unused: all_sources(style).filter(source => not search.reached.has(source)),
+  }
+}
+
+fn Search.visit(edit self, style: Style, letter: Char, context: Context) {
+  var waiting: List<Text> = ["{letter}"]
+  var seen = Set.of(waiting)
+  while waiting.pop() is some(name) {
+    rules = style.variants_of(name)
+    for at in @candidates(rules, :shape(name), context) {
+      for step in rules[at].steps {
+        if step is :shape(inner, _) and seen.add(inner) { waiting.push(inner) }
+      }
+    }
+  }
+}
+
+// Returns the positions of the rules that win or tie, and records what it finds.
+fn Search.candidates<T>(
+  edit self,
+  rules: [Rule<T>],
+  subject: Subject,
+  context: Context,
+) -> List<Size> {
+  found: List<Size> = match variants.choose(rules, context) {
+    :winner(at) => [at]
+    :tie(tied) => {
+      @record(:tie(subject, tied.map(at => rules[at].source)), context.syllable)
+      tied
+    }
+    :no_match => {
+      @record(:no_rule(subject), context.syllable)
+      []
+    }
+  }
+
+  for at in found { @reached.add(rules[at].source) }
+  found
+}
+
+// A syllable such as 각 can meet one problem in two places, and is listed once.
+fn Search.record(edit self, problem: Problem, syllable: Syllable) {
+  edit blocked = @problems.get_or_insert(problem, [])
+  if blocked.last() != syllable { blocked.push(syllable) }
+}
+
+fn all_sources(style: Style) -> List<Source> {
+  var sources = style.layouts.map(layout => layout.source)
+  for _, rules in style.shapes { sources.append(rules.map(rule => rule.source)) }
+  sources.sorted_by(source => source.line)
+}
+
+pub fn Survey.summary(self) -> Text {
+  var text = ""
+  if not @problems.is_empty() { text.add("{report.describe_problems(@problems)}\n") }
+  for source in @unused { text.add("note: {report.cite(source)} is never used\n") }
+  text
+    + "{@drawable_count.with_commas()} of {@syllable_count.with_commas()} syllables can be drawn.\n"
+}
