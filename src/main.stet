@@ -2,7 +2,9 @@
 import cli
 import io
 import ./compiler { Block }
+import ./drawing
 import ./hangul { Syllable }
+import ./paper { Millimeters, Sizes }
 import ./parser
 import ./report
 import ./style { Style }
@@ -11,10 +13,21 @@ import ./survey
 // Turns Korean syllables into brush strokes, in the style that a file defines. Write syllables as
 // ㅎㅏㄴ or 한. If none are given, they're read from standard input.
 type Command =
+  | draw(style: cli.File, syllables: List<Text>, Output)  // draw the numbered strokes as SVG
   | explain(style: cli.File, syllables: List<Text>)  // list the rules behind each stroke
   | check(style: cli.File)  // try every syllable, and report ties, gaps and unused rules
 
+data Output {
+  out: cli.File?,        // write to this file, and not to standard output
+  brush: Millimeters?,   // the brush's width, in place of the style's
+  square: Millimeters?,  // the side of each square, in place of the style's
+}
+
 Command is cli.Cli
+
+Output is cli.Cli {
+  out as "-o --out FILE", brush as "--brush MM", square as "--square MM"
+}
 
 // The ways that a run can fail. Each holds the message for the user.
 type Failure = mistake(Text) | cannot_start(Text) | write_failed(Text)
@@ -62,9 +75,23 @@ fn print(text: Str) {
   io.with_stdout(add => add(text)) catch e { fail Failure.write_failed(e.unquoted()) }
 }
 
+fn render(file: cli.File, syllables: [Text], output: Output, renderer: fn([Block], Sizes) -> Text) {
+  style = read_style(file)
+  sizes = style.sizes.changed(output.brush, output.square) catch e {
+    fail Failure.cannot_start(e.reason)
+  }
+
+  text = renderer(compile_all(style, read_syllables(syllables)), sizes)
+  out = output.out?.path() else return print(text)
+  is_style = io.is_same_file(out, file.path()) catch e { fail Failure.write_failed(e.unquoted()) }
+  if is_style { fail Failure.cannot_start("--out would overwrite the style") }
+  io.save_or_print(out, add => add(text)) catch e { fail Failure.write_failed(e.unquoted()) }
+}
+
 // Returns the exit code.
 fn run(command: Command) -> u8 {
   match command {
+    :draw(file, syllables, output) => render(file, syllables, output, drawing.picture)
     :explain(file, syllables) => {
       blocks = compile_all(read_style(file), read_syllables(syllables))
       print(blocks.map(report.explanation).join("\n"))

@@ -1,5 +1,5 @@
 // These tests run the real main on a simulated machine.
-import server/scenarios { CommandResult, run_command, write_file }
+import server/scenarios { CommandResult, read_file, run_command, write_file }
 
 const small_style = """
   layout beside when final none \{ across \{ 1: draw initial  1: draw vowel } }
@@ -77,5 +77,30 @@ test "check reports on the whole style" with scenarios {
       "can't draw 거 걱 걲 걳 건 걵 and 40 more: these rules for ㄱ tie\n"
     )
     expect checked.stdout.ends_with("\n2 of 11,172 syllables can be drawn.\n")
+  })
+}
+
+test "draw prints or saves a picture, at the sizes that are asked for" with scenarios {
+  with_tool(() => {
+    printed = run_command("draw small 가 --square 90").stdout
+    expect printed.contains(`<rect width="90"`) and printed.contains(`stroke-width="2.4"`)
+    expect run_command("draw small 가 --square 90 -o out.svg") == CommandResult {}
+    expect read_file("out.svg") == printed
+    expect run_command("draw small 가 --brush 1.25").stdout.contains(`stroke-width="1.25"`)
+    expect run_command("draw small 가 --brush 36")
+      == CommandResult { exit_code: 2, stderr: "a 36 mm brush doesn't fit in a 36 mm square\n" }
+  })
+}
+
+test "a failed run leaves the files as they were" with scenarios {
+  with_tool(() => {
+    write_file("out.svg", "last week's")
+    expect run_command("draw small 가거 -o out.svg")
+      == CommandResult { exit_code: 1, stderr: tie_message }
+    expect read_file("out.svg") == "last week's"
+    expect run_command("draw small 가 -o ./small")
+      == CommandResult { exit_code: 2, stderr: "--out would overwrite the style\n" }
+    expect read_file("small") == small_style
+    expect run_command("draw small 가 -o absent/out.svg").exit_code == 3
   })
 }

@@ -6,12 +6,16 @@ import scan
 import unicode
 import ./geometry { Frame, Point, Segment, Trace }
 import ./hangul { Place }
+import ./paper { Millimeters, Sizes }
 import ./style { Slot, Step, Style }
 import ./variants { Condition, Rule, Source }
 
 type Parser {
   input: scan.Scanner,
   lines: scan.LineIndex,
+  brush: Millimeters? = none,
+  square: Millimeters? = none,
+  last_size_offset: Size = 0,
   groups: Map<Text, List<Char>> = Map(),
   layouts: List<Rule<Slot>> = [],
   shapes: Map<Text, List<Rule<Step>>> = Map(),
@@ -34,17 +38,36 @@ pub fn parse(text: Str) -> Style {
   }
 
   parser.check_links()
-  Style { layouts: parser.layouts, shapes: parser.shapes }
+  Style { sizes: parser.sizes(), layouts: parser.layouts, shapes: parser.shapes }
 }
 
 fn Parser.definition(edit self) {
   start = @next_offset()
   match @word() {
+    "brush" => @brush = @size(start, is_repeated: @brush is not none)
+    "square" => @square = @size(start, is_repeated: @square is not none)
     "group" => @group()
     "layout" => @layout_rule(start)
     "letter" => @letter_rule(start)
     "part" => @part_rule(start)
-    else => fail @input.error_at(start, "expected `group`, `layout`, `letter` or `part`")
+    else => fail @input.error_at(
+      start,
+      "expected `brush`, `square`, `group`, `layout`, `letter` or `part`",
+    )
+  }
+}
+
+fn Parser.size(edit self, start: Size, is_repeated: Bool) -> Millimeters {
+  if is_repeated { fail @input.error_at(start, "this size is already set") }
+  length = @decimal<Millimeters>()
+  @expect_keyword("mm")
+  @last_size_offset = start
+  length
+}
+
+fn Parser.sizes(self) -> Sizes {
+  paper.usual_sizes.changed(@brush, @square) catch e {
+    fail @input.error_at(@last_size_offset, e.reason)
   }
 }
 

@@ -197,3 +197,13 @@ test "a layout has no strokes or place of its own" {
   expect mistake(each(`layout a { stroke 0,0 to 1,1 }`, `layout a { draw ㄱ }`)) == expected
   expect mistake(`layout a when as final {}`) == "1:15: `as` is for letters and parts, not layouts"
 }
+
+test "a style can choose its brush and its square" {
+  expect parse("").sizes == Sizes { brush: 2.4, square: 36 }
+  expect parse("brush 40mm  square 180 mm").sizes == Sizes { brush: 40, square: 180 }
+  expect mistake("brush 2") == "1:8: expected `mm`"
+  expect mistake("brush 2 mm brush 3 mm") == "1:12: this size is already set"
+  expect mistake("brush 0 mm") == "1:1: the brush has to be wider than 0 mm"
+  expect mistake("brush 9 mm\nsquare 9 mm") == "2:1: a 9 mm brush doesn't fit in a 9 mm square"
+  expect mistake("square 180.01 mm") == "1:1: a square can be at most 180 mm wide, to fit the page"
+}

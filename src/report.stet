@@ -18,9 +18,22 @@ pub fn explanation(block: Block) -> Text {
   text
 }
 
+// Names the layout, and then the rules behind each run of strokes that share them.
+pub fn legend(block: Block) -> List<Text> {
+  var lines: List<Text> = ["{title(block)}, layout {block.layout.name}"], first = 1
+  for run in block.strokes.chunks_by(stroke => (stroke.place, copy stroke.sources)) {
+    last = first + run.size - 1
+    numbers: Text = if last == first { "{first}" } else { "{first}–{last}" }
+    lines.push("{numbers}: {run[0].sources.map(source => source.name).join(" > ")}")
+    first = last + 1
+  }
+
+  lines
+}
+
 fn title(block: Block) -> Text { "{block.syllable.composed()} ({block.syllable.spelling()})" }
 
-fn trail(stroke: Stroke) -> Text { stroke.sources.map(cite).join(" > ") }
+pub fn trail(stroke: Stroke) -> Text { stroke.sources.map(cite).join(" > ") }
 
 pub fn cite(source: Source) -> Text { "{source.name} (line {source.line})" }
 

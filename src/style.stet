@@ -1,6 +1,7 @@
 // A teacher's style: her letters, parts and layouts, once they've been read from her file.
 import ./geometry { Frame, Trace }
 import ./hangul { Place }
+import ./paper { Sizes }
 import ./variants { Rule }
 
 // Boxes and parts are followed by recursion. This is far deeper than a style needs, and fits the
@@ -14,6 +15,7 @@ pub type Step = stroke(Trace) | shape(Text, Frame)
 pub data Slot { place: Place, frame: Frame }
 
 pub data Style {
+  sizes: Sizes,
   layouts: List<Rule<Slot>>,
   shapes: Map<Text, List<Rule<Step>>>,  // the variants of each letter and part, by its name
 } where layouts.all(layout => flaw_of(layout) is none)

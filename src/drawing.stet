@@ -1,0 +1,99 @@
+// Draws blocks as SVG. One unit is a millimeter, and nothing is ever scaled by a transform, since
+// that would scale the brush too.
+import markup
+import unicode
+import ./compiler { Block }
+import ./geometry { Point, Trace }
+import ./paper { Sizes }
+import ./report
+
+pub const text_size = 2.8
+pub const line_height = 4.0
+
+const padding = 4.0
+
+// Returns one picture, with each block on a row of its own and its rules beside it.
+pub fn picture(blocks: [Block], sizes: Sizes) -> Text {
+  side = F64(sizes.square)
+  text_left = side + 2.0 * padding
+  var rows = List<Html>(), top = padding, width = text_left
+  for block in blocks {
+    rows.push(moved(padding, top, model(block, sizes)))
+    lines = report.legend(block)
+    for at, line in lines {
+      rows.push(label(text_left, top + F64(at + 1) * line_height, line))
+      width = max(width, text_left + text_width(line) + padding)
+    }
+
+    top += max(side, F64(lines.size) * line_height) + padding
+  }
+
+  canvas(width, top, rows).xml() + "\n"
+}
+
+pub fn canvas(width: F64, height: F64, contents: [Html]) -> Html {
+  """
+    <svg xmlns="http://www.w3.org/2000/svg" width="{number(width)}mm" height="{number(height)}mm" viewBox="0 0 {number(width)} {number(height)}" font-family="sans-serif" stroke-linecap="round" stroke-linejoin="round">
+    <rect width="100%" height="100%" fill="white"/>
+    {contents}</svg>
+    """
+}
+
+pub fn moved(x: F64, y: F64, contents: Html) -> Html {
+  "<g transform=\"translate({number(x)} {number(y)})\">\n{contents}</g>\n"
+}
+
+pub fn label(x: F64, y: F64, text: Str) -> Html {
+  "<text x=\"{number(x)}\" y=\"{number(y)}\" font-size=\"{text_size}\" fill=\"#555\">{text}</text>\n"
+}
+
+// The viewer chooses the font, so this is a generous guess.
+pub fn text_width(text: Str) -> F64 { F64(unicode.display_width(text)) * text_size * 0.6 }
+
+// Returns the square that a student copies from.
+pub fn model(block: Block, sizes: Sizes) -> Html {
+  var paths = List<Html>()
+  for at, stroke in block.strokes {
+    title = "{at + 1}: {report.trail(stroke)}"
+    paths.push("<path d=\"{path_data(stroke.trace, sizes)}\"><title>{title}</title></path>\n")
+  }
+
+  "{empty_square(sizes)}{inked("model", "#222", sizes, paths)}"
+}
+
+pub fn empty_square(sizes: Sizes) -> Html {
+  side = paper.plain(sizes.square)
+  middle = number(F64(sizes.square) / 2.0)
+  """
+    <g fill="none" stroke="#d99" stroke-width="0.2"><rect width="{side}" height="{side}"/>
+    <path d="M{middle} 0V{side}M0 {middle}H{side}" stroke-width="0.1" stroke-dasharray="0.8 1"/></g>
+
+    """
+}
+
+// This is the only place that gives strokes a width.
+fn inked(class: Str, color: Str, sizes: Sizes, paths: [Html]) -> Html {
+  width = paper.plain(sizes.brush)
+  "<g class=\"{class}\" fill=\"none\" stroke=\"{color}\" stroke-width=\"{width}\">\n{paths}</g>\n"
+}
+
+fn path_data(trace: Trace, sizes: Sizes) -> Text {
+  var text = "M{pair(trace.start, sizes)}"
+  for segment in trace.segments {
+    text.add(match segment {
+      :line(end) => " L{pair(end, sizes)}"
+      :quadratic(control, end) => " Q{pair(control, sizes)} {pair(end, sizes)}"
+      :cubic(first, second, end) =>
+        " C{pair(first, sizes)} {pair(second, sizes)} {pair(end, sizes)}"
+    })
+  }
+
+  text
+}
+
+fn pair(point: Point, sizes: Sizes) -> Text {
+  spot = sizes.spot(point)
+  "{number(spot.x)},{number(spot.y)}"
+}
+
+fn number(length: F64) -> Text { length.to_fixed(2).without_trailing_zeros() }

@@ -1,0 +1,56 @@
+// Lengths on paper, and where a block's points fall in a practice square.
+import vectors { Vec2 }
+import ./geometry { Point }
+
+pub type Millimeters = Decimal(2)
+
+// An A4 page is this wide between its margins.
+pub const widest_square: Millimeters = 180
+
+// The brush's width, and the side of the square that holds a syllable.
+pub data Sizes { brush: Millimeters, square: Millimeters } where 0 < brush < square <= widest_square
+
+pub const usual_sizes = Sizes { brush: 2.4, square: 36 }
+
+pub data BadSizes { reason: Text }
+
+// A position in millimeters, from a square's top left corner.
+pub type Spot = Vec2<F64>
+
+// The share of a square that's left blank on each side of the ink.
+const margin = 0.09
+
+// Returns these sizes, with any that's given in place of its own.
+pub fn Sizes.changed(self, new_brush: Millimeters?, new_square: Millimeters?) -> Sizes {
+  claim if succeeds {
+    result.brush == (new_brush else @brush) and result.square == (new_square else @square)
+  }
+
+  brush = new_brush else @brush
+  square = new_square else @square
+  if brush <= 0 {
+    fail BadSizes { reason: "the brush has to be wider than 0 mm" }
+  }
+
+  if square > widest_square {
+    fail BadSizes {
+      reason: "a square can be at most {plain(widest_square)} mm wide, to fit the page",
+    }
+  }
+
+  if brush >= square {
+    fail BadSizes { reason: "a {plain(brush)} mm brush doesn't fit in a {plain(square)} mm square" }
+  }
+
+  Sizes { brush, square }
+}
+
+pub fn plain(length: Millimeters) -> Text { length.text().without_trailing_zeros() }
+
+// The block is inset by half the brush, so that ink at its very edge is still inside the square.
+pub fn Sizes.spot(self, point: Point) -> Spot {
+  room = F64(@square - @brush)
+  inset = F64(@brush) / 2.0 + room * margin
+  scale = room * (1.0 - 2.0 * margin) / F64(geometry.whole)
+  Vec2 { x: inset + F64(point.x) * scale, y: inset + F64(point.y) * scale }
+}
