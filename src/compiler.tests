@@ -72,3 +72,28 @@ test "a missing letter or layout is reported" {
   expect compiled(sample, "간") fails Problem.no_rule(:shape("ㄴ"))
   expect compiled("", "가") fails Problem.no_rule(:layout)
 }
+
+const studio_text: Str = embed "../styles/studio.hoek"
+
+// The usual counts, from a primer and not from the style.
+fn usual_stroke_count(letter: Char) -> Int {
+  by_count = [
+    "ㄱㄴㅇㅡㅣ", "ㄲㄷㅅㅈㅋㅏㅓㅗㅜㅢ", "ㄳㄵㄹㅁㅊㅌㅎㅐㅑㅔㅕㅚㅛㅟㅠ",
+    "ㄶㄸㄺㅂㅆㅉㅍㅒㅖㅘㅝ", "ㄽㅙㅞ", "ㄻㄾㅀㅄ", "ㄼㄿ", "ㅃ",
+  ]
+  (by_count.find_where(letters => letters.contains("{letter}")) else panic("no count")) + 1
+}
+
+test "the studio style gives every letter of every syllable its usual strokes, in order" {
+  studio = parser.parse(studio_text)
+  for syllable in hangul.all_syllables() {
+    var expected = List<Place>()
+    for place in Place.all {
+      if syllable.letter(place) is some(letter) {
+        expected.grow_by(usual_stroke_count(letter), place)
+      }
+    }
+
+    expect compile(studio, syllable).strokes.map(stroke => stroke.place) == expected
+  }
+}

@@ -68,3 +68,9 @@ test "the survey and the compiler agree on which syllables can be drawn" {
 
   expect found.drawable_count == drawn and 9000 < drawn < 11_000
 }
+
+const studio_text: Str = embed "../styles/studio.hoek"
+
+test "the studio style has no ties, gaps or unused rules" {
+  expect survey(parser.parse(studio_text)).summary() == "11,172 of 11,172 syllables can be drawn.\n"
+}
