@@ -2,9 +2,11 @@
 // that would scale the brush too.
 import markup
 import unicode
+import vectors { Vec2 }
 import ./compiler { Block }
 import ./geometry { Point, Trace }
-import ./paper { Sizes }
+import ./numbering { Annotation, Station }
+import ./paper { Sizes, Spot }
 import ./report
 
 pub const text_size = 2.8
@@ -58,7 +60,52 @@ pub fn model(block: Block, sizes: Sizes) -> Html {
     paths.push("<path d=\"{path_data(stroke.trace, sizes)}\"><title>{title}</title></path>\n")
   }
 
-  "{empty_square(sizes)}{inked("model", "#222", sizes, paths)}"
+  annotations = numbering.annotate(block.strokes.map(stroke => stroke.trace), sizes)
+  ink = inked("model", "#222", sizes, paths)
+  "{empty_square(sizes)}{ink}{arrows(annotations, sizes)}{numbers(annotations, sizes)}"
+}
+
+// Arrowheads are drawn in white, within the ink.
+fn arrows(annotations: [Annotation], sizes: Sizes) -> Html {
+  brush = F64(sizes.brush)
+  heads =
+    annotations.filter_map(annotation => annotation.arrow).map(station => arrowhead(station, brush))
+  "<g class=\"arrows\" fill=\"white\"><path d=\"{heads.join(" ")}\"/></g>\n"
+}
+
+// It's notched, because a small plain triangle seems to point three ways.
+fn arrowhead(station: Station, brush: F64) -> Text {
+  forward = station.heading.scale(brush)
+  sideways = Vec2 { x: -forward.y, y: forward.x }
+  corners = [(0.35, 0.0), (-0.65, 0.33), (-0.35, 0.0), (-0.65, -0.33)].map(
+    ((ahead, aside)) => xy(station.spot + forward.scale(ahead) + sideways.scale(aside))
+  )
+  "M{corners.join(" L")}Z"
+}
+
+fn numbers(annotations: [Annotation], sizes: Sizes) -> Html {
+  radius = numbering.radius(sizes)
+  var pointers = List<Html>(), discs = List<Html>()
+  for at, annotation in annotations {
+    center = annotation.number_at
+    if annotation.pointer_to is some(start) {
+      pointers.push("""
+        <path d="M{xy(center)} L{xy(start)}" stroke="#d22" stroke-width="{number(radius / 6.0)}"/>
+
+        """)
+    }
+
+    digits = "{at + 1}"
+    font_size = radius * min(1.6, 2.6 / F64(digits.size))
+    baseline = center.y + font_size * 0.36
+    discs.push("""
+      <circle cx="{number(center.x)}" cy="{number(center.y)}" r="{number(radius)}" fill="#d22"/>
+      <text x="{number(center.x)}" y="{number(baseline)}" font-size="{number(font_size)}">{digits}</text>
+
+      """)
+  }
+
+  "<g class=\"numbers\" fill=\"white\" font-weight=\"bold\" text-anchor=\"middle\">\n{pointers}{discs}</g>\n"
 }
 
 pub fn empty_square(sizes: Sizes) -> Html {
@@ -91,9 +138,8 @@ fn path_data(trace: Trace, sizes: Sizes) -> Text {
   text
 }
 
-fn pair(point: Point, sizes: Sizes) -> Text {
-  spot = sizes.spot(point)
-  "{number(spot.x)},{number(spot.y)}"
-}
+fn pair(point: Point, sizes: Sizes) -> Text { xy(sizes.spot(point)) }
+
+fn xy(spot: Spot) -> Text { "{number(spot.x)},{number(spot.y)}" }
 
 fn number(length: F64) -> Text { length.to_fixed(2).without_trailing_zeros() }

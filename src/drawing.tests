@@ -55,3 +55,9 @@ test "the rules are named beside the block" {
     expect svg.contains(">{line}</text>")
   }
 }
+
+test "each stroke has its number, where it starts" {
+  shown = group(drawn(sample, "기", Sizes { brush: 2, square: 102 }), "numbers")
+  expect shown.split_text("</text>").filter_map(part => part.cut_last('>').1) == ["1", "2"]
+  expect attributes(shown, "cx") == ["10", "92"] and attributes(shown, "cy") == ["10", "92"]
+}

@@ -1,0 +1,144 @@
+// Finds room on each stroke for its number and its arrowhead.
+import vectors { Vec2 }
+import ./geometry { Segment, Trace }
+import ./paper { Sizes, Spot }
+
+// `heading` has a length of 1.
+pub data Station { spot: Spot, heading: Spot }
+
+pub data Annotation {
+  number_at: Spot,
+  pointer_to: Spot?,  // the stroke's start, if the number had to go beside the stroke
+  arrow: Station?,    // none if the stroke is a dot, or numbers cover all of it
+}
+
+// A stroke on paper, as closely spaced stations from its start to its end. A dot has none.
+type Track { start: Spot, stations: List<Station> }
+
+const pieces_per_curve = 16
+const directions_tried = 12
+const rings_tried = 6
+
+// The radius of the disc behind a number.
+pub fn radius(sizes: Sizes) -> F64 { F64(sizes.square) * 0.036 }
+
+// Returns one annotation for each stroke, in the same order.
+pub fn annotate(traces: [Trace], sizes: Sizes) -> List<Annotation> {
+  claim result.size == traces.size
+
+  tracks = traces.map(trace => track_of(trace, sizes))
+  var annotations = List<Annotation>()
+  for at in 0..tracks.size {
+    annotations.push(place_number(tracks, at, annotations, sizes))
+  }
+
+  for at in 0..tracks.size {
+    annotations[at].arrow = place_arrow(tracks, at, annotations, sizes)
+  }
+
+  annotations
+}
+
+// A number goes on the first half of its stroke, as early as it can. It avoids other strokes, since
+// a number at a junction could belong to either.
+fn place_number(tracks: [Track], at: Size, placed: [Annotation], sizes: Sizes) -> Annotation {
+  track = tracks[at]
+  first_half = track.stations.first_items(track.stations.size / 2).map(station => station.spot)
+  free = ([track.start] + first_half).filter(spot => is_free(spot, placed, 2.05 * radius(sizes)))
+  if clearest(free, tracks, at, sizes) is some(best) {
+    return Annotation { number_at: free[best], pointer_to: none, arrow: none }
+  }
+
+  // If the whole neighborhood is full, a number that overlaps another is better than a missing one.
+  beside = free_spot_near(track.start, placed, sizes) else track.start
+  Annotation { number_at: beside, pointer_to: track.start, arrow: none }
+}
+
+fn free_spot_near(center: Spot, placed: [Annotation], sizes: Sizes) -> Spot? {
+  reach = radius(sizes)
+  for ring in 1..=rings_tried {
+    for turn in 0..directions_tried {
+      angle = (360.0 * F64(turn) / F64(directions_tried)).to_radians()
+      spot = center - Vec2 { x: angle.cos(), y: angle.sin() }.scale(F64(ring + 1) * 1.1 * reach)
+      is_in_square =
+        reach <= min(spot.x, spot.y) and max(spot.x, spot.y) <= F64(sizes.square) - reach
+      if is_in_square and is_free(spot, placed, 2.05 * reach) { return spot }
+    }
+  }
+
+  none
+}
+
+// An arrowhead goes as late as it can, where no number hides it.
+fn place_arrow(tracks: [Track], at: Size, numbers: [Annotation], sizes: Sizes) -> Station? {
+  distance = radius(sizes) + F64(sizes.brush) * 0.4
+  free = tracks[at].stations.reversed().filter(station => is_free(station.spot, numbers, distance))
+  free[try clearest(free.map(station => station.spot), tracks, at, sizes)]
+}
+
+fn is_free(spot: Spot, numbers: [Annotation], distance: F64) -> Bool {
+  numbers.all(other => (other.number_at - spot).length_squared() >= distance * distance)
+}
+
+// Returns the first spot that's clear of the other strokes, or else the one that's farthest from
+// them.
+fn clearest(spots: [Spot], tracks: [Track], own: Size, sizes: Sizes) -> Size? {
+  enough = max(F64(sizes.brush), radius(sizes)) * 0.9
+  spots.find_where(spot => clearance(spot, tracks, own) >= enough)
+    else spots.find_max_by(spot => clearance(spot, tracks, own))
+}
+
+fn clearance(spot: Spot, tracks: [Track], own: Size) -> F64 {
+  var least = F64.infinity()
+  for at, track in tracks {
+    if at == own { continue }
+    for station in track.stations { least = min(least, (station.spot - spot).length_squared()) }
+  }
+
+  least.sqrt()
+}
+
+fn track_of(trace: Trace, sizes: Sizes) -> Track {
+  start = sizes.spot(trace.start)
+  spacing = radius(sizes) / 3.0
+  var stations = List<Station>(), from = start
+  for segment in trace.segments {
+    for to in corners(from, segment, sizes) {
+      if (to - from).normalize() is some(heading) {
+        count = ((to - from).length() / spacing).ceil().to_int() else panic("a square is finite")
+        for step in 1..=count {
+          stations.push(Station { spot: mix(from, to, F64(step) / F64(count)), heading })
+        }
+      }
+
+      from = to
+    }
+  }
+
+  Track { start, stations }
+}
+
+// Returns the ends of straight pieces that follow a segment.
+fn corners(from: Spot, segment: Segment, sizes: Sizes) -> List<Spot> {
+  match segment {
+    :line(end) => [sizes.spot(end)]
+    :quadratic(control, end) => along_curve([from, sizes.spot(control), sizes.spot(end)])
+    :cubic(first, second, end) =>
+      along_curve([from, sizes.spot(first), sizes.spot(second), sizes.spot(end)])
+  }
+}
+
+// This is de Casteljau's algorithm.
+fn along_curve(controls: [Spot]) -> List<Spot> {
+  List.filled_by(pieces_per_curve, piece => {
+    progress = F64(piece + 1) / F64(pieces_per_curve)
+    var spots = copy controls
+    for last in reverse 1..spots.size {
+      for at in 0..last { spots[at] = mix(spots[at], spots[at + 1], progress) }
+    }
+
+    spots[0]
+  })
+}
+
+fn mix(from: Spot, to: Spot, progress: F64) -> Spot { from + (to - from).scale(progress) }

@@ -1,0 +1,69 @@
+import ./compiler
+import ./geometry { Point }
+import ./hangul
+import ./parser
+
+// The block runs from 10 to 92 mm.
+const large = Sizes { brush: 2, square: 102 }
+
+fn line(x: Int, y: Int, to_x: Int, to_y: Int) -> Trace {
+  Trace {
+    start: Point { x: x * 10_000, y: y * 10_000 },
+    segments: [:line(Point { x: to_x * 10_000, y: to_y * 10_000 })],
+  }
+}
+
+fn is_at(spot: Spot, x: F64, y: F64) -> Bool { (spot - Vec2 { x, y }).length() < 0.001 }
+
+fn are_apart(annotations: [Annotation], sizes: Sizes) -> Bool {
+  for at, annotation in annotations {
+    for earlier in annotations[..at] {
+      if (earlier.number_at - annotation.number_at).length() < 2.0 * radius(sizes) { return false }
+    }
+  }
+
+  true
+}
+
+test "a number marks a stroke's start, and an arrow points to its end" {
+  found = annotate([line(100, 0, 0, 0), line(50, 50, 50, 100)], large)
+  expect is_at(found[0].number_at, 92.0, 10.0) and is_at(found[1].number_at, 51.0, 51.0)
+  expect found[0].arrow is some(left)
+    and is_at(left.spot, 10.0, 10.0)
+    and is_at(left.heading, -1.0, 0.0)
+  expect found[1].arrow is some(down)
+    and is_at(down.spot, 51.0, 92.0)
+    and is_at(down.heading, 0.0, 1.0)
+}
+
+test "strokes that begin at one corner have their numbers along their own sides" {
+  [down, across] =
+    annotate([line(0, 0, 0, 100), line(0, 0, 100, 0)], large) else panic("two strokes")
+  expect down.number_at.x == 10.0 and 13.0 < down.number_at.y < 20.0
+  expect across.number_at.y == 10.0 and 13.0 < across.number_at.x < 20.0
+}
+
+test "dots in one place have no arrows, and their numbers point to them" {
+  found = annotate(List.filled(5, line(0, 0, 0, 0)), large)
+  expect are_apart(found, large) and found.all(annotation => annotation.arrow is none)
+  expect found[1..].all(annotation => annotation.pointer_to is some(dot) and is_at(dot, 10.0, 10.0))
+}
+
+test "any strokes can be numbered, within the square" (traces: List<Trace>, sizes: Sizes) {
+  for annotation in annotate(traces.first_items(8), sizes) {
+    spot = annotation.number_at
+    expect 0.0 <= min(spot.x, spot.y) and max(spot.x, spot.y) <= F64(sizes.square)
+  }
+}
+
+const studio_text: Str = embed "../styles/studio.hoek"
+
+// 29 shares no factor with the number of initials, vowels or finals, so each of them is tried.
+test "numbers don't overlap in the studio style" {
+  studio = parser.parse(studio_text)
+  syllables = hangul.all_syllables()
+  for at in 0..syllables.size by 29 {
+    traces = compiler.compile(studio, syllables[at]).strokes.map(stroke => stroke.trace)
+    expect are_apart(annotate(traces, studio.sizes), studio.sizes)
+  }
+}
