@@ -50,7 +50,9 @@ pub fn label(x: F64, y: F64, text: Str) -> Html {
 }
 
 // The viewer chooses the font, so this is a generous guess.
-pub fn text_width(text: Str) -> F64 { F64(unicode.display_width(text)) * text_size * 0.6 }
+pub fn text_width(text: Str) -> F64 {
+  (F64(unicode.display_width(text)) * 0.6 - F64(text.count(" ")) * 0.25) * text_size
+}
 
 // Returns the square that a student copies from.
 pub fn model(block: Block, sizes: Sizes) -> Html {
@@ -106,6 +108,16 @@ fn numbers(annotations: [Annotation], sizes: Sizes) -> Html {
   }
 
   "<g class=\"numbers\" fill=\"white\" font-weight=\"bold\" text-anchor=\"middle\">\n{pointers}{discs}</g>\n"
+}
+
+// Returns a square with the same strokes in pale gray, for a student to paint over.
+pub fn tracing(block: Block, sizes: Sizes) -> Html {
+  var paths = List<Html>()
+  for stroke in block.strokes {
+    paths.push("<path d=\"{path_data(stroke.trace, sizes)}\"/>\n")
+  }
+
+  "{empty_square(sizes)}{inked("tracing", "#ddd", sizes, paths)}"
 }
 
 pub fn empty_square(sizes: Sizes) -> Html {

@@ -7,12 +7,14 @@ import ./hangul { Syllable }
 import ./paper { Millimeters, Sizes }
 import ./parser
 import ./report
+import ./sheet
 import ./style { Style }
 import ./survey
 
 // Turns Korean syllables into brush strokes, in the style that a file defines. Write syllables as
 // ㅎㅏㄴ or 한. If none are given, they're read from standard input.
 type Command =
+  | sheet(style: cli.File, syllables: List<Text>, Output)  // make A4 practice pages, as HTML
   | draw(style: cli.File, syllables: List<Text>, Output)  // draw the numbered strokes as SVG
   | explain(style: cli.File, syllables: List<Text>)  // list the rules behind each stroke
   | check(style: cli.File)  // try every syllable, and report ties, gaps and unused rules
@@ -91,6 +93,7 @@ fn render(file: cli.File, syllables: [Text], output: Output, renderer: fn([Block
 // Returns the exit code.
 fn run(command: Command) -> u8 {
   match command {
+    :sheet(file, syllables, output) => render(file, syllables, output, sheet.document)
     :draw(file, syllables, output) => render(file, syllables, output, drawing.picture)
     :explain(file, syllables) => {
       blocks = compile_all(read_style(file), read_syllables(syllables))

@@ -104,3 +104,11 @@ test "a failed run leaves the files as they were" with scenarios {
     expect run_command("draw small 가 -o absent/out.svg").exit_code == 3
   })
 }
+
+test "sheet saves pages to print, unless there's a tie" with scenarios {
+  with_tool(() => {
+    expect run_command("sheet small 가 ㄱㅣ -o lesson.html") == CommandResult {}
+    expect read_file("lesson.html") is some(html) and html.count(`class="model"`) == 2
+    expect run_command("sheet small 가거") == CommandResult { exit_code: 1, stderr: tie_message }
+  })
+}

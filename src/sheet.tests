@@ -1,0 +1,56 @@
+import ./hangul
+import ./paper { Millimeters }
+import ./parser
+
+const studio_text: Str = embed "../styles/studio.hoek"
+
+fn pages_of(syllables: Str, square: Millimeters) -> List<Text> {
+  studio = parser.parse(studio_text)
+  blocks = hangul.read_syllables(syllables).map(syllable => compiler.compile(studio, syllable))
+  document(blocks, Sizes { brush: 1, square }).split_text("<svg ").map(page => Text(page))[1..]
+}
+
+fn models_on(pages: [Text]) -> List<Int> { pages.map(page => page.count(`class="model"`)) }
+
+test "a syllable has a row with a model, squares to trace and empty squares" {
+  [page] = pages_of("가", 36) else panic("one page")
+  expect page.count(`<rect width="36"`) == 5
+  expect page.count(`class="model"`) == 1 and page.count(`class="tracing"`) == 2
+  expect page.count("<circle") == 3
+  expect page.contains(
+    ">가 (ㄱㅏ), layout beside · 1: ㄱ sweeping · 2: ㅏ &gt; stem · 3: ㅏ</text>"
+  )
+}
+
+test "a square to trace has the model's strokes and brush" {
+  page = pages_of("붓", 60)[0]
+  inks = page.split_text(`stroke-width="1">`).list()[1..].map(rest => rest.cut_text("</g>").0)
+  paths = inks.map(ink => ink.split_text(` d="`).list()[1..].map(rest => rest.cut('"').0))
+  expect paths.size == 2 and paths[0].size == 8 and paths[0] == paths[1]
+}
+
+test "syllables go on to further pages, in order" {
+  pages = pages_of("가나다라마바사아", 36)
+  expect models_on(pages) == [6, 2]
+  expect pages[1].split_text(", layout").map(text => Text(text.cut_last('>').1 else text))[..2]
+    == ["사 (ㅅㅏ)", "아 (ㅇㅏ)"]
+}
+
+test "squares that are too large to share a row or a page are all kept" {
+  expect models_on(pages_of("가나", 90)) == [1, 1]
+  pages = pages_of("가", 180)
+  expect pages.map(page => page.count(`<rect width="180"`)) == [1, 1, 1]
+}
+
+type SquareSide = Int where 15 <= it <= 180
+
+test "nothing runs off the bottom of a page" (side: SquareSide) {
+  pages = pages_of("가쀍뼯이훑", Millimeters(side))
+  expect models_on(pages).sum() == 5
+  for page in pages {
+    for band in page.split_text("\n<g transform=\"translate(15 ").list()[1..] {
+      height = if band.contains("<rect") { F64(side) } else { 4.0 }
+      expect band.cut(')').0.to_float() is some(top) and top + height <= 297.0 - 15.0
+    }
+  }
+}
