@@ -1,3 +1,4 @@
+import scan
 import ./geometry { Point }
 import ./parser
 
@@ -95,5 +96,114 @@ test "the studio style gives every letter of every syllable its usual strokes, i
     }
 
     expect compile(studio, syllable).strokes.map(stroke => stroke.place) == expected
+  }
+}
+
+// A plain model of choosing a variant, which goes from the words of a condition and calls none of
+// the code. It finds what's more specific by listing where each variant applies.
+table Clause   | words: Str {
+  as_initial   | "as initial"
+  as_final     | "as final"
+  after_giyeok | "initial ㄱ"
+  with_o       | "vowel ㅗ"
+  with_flat    | "vowel ㅗ ㅜ"
+  without_u    | "vowel not ㅜ"
+  open         | "final none"
+  closed       | "final any"
+  not_nieun    | "final not ㄴ"
+}
+
+// The letters are a spelling, such as ㄱㅗㄴ, and `at` is the one that's being drawn.
+data Case { letters: List<Char>, at: Int }
+
+fn Clause.holds(self, case: Case) -> Bool {
+  match self {
+    :as_initial => case.at == 0
+    :as_final => case.at == 2
+    :after_giyeok => case.letters[0] == 'ㄱ'
+    :with_o => case.letters[1] == 'ㅗ'
+    :with_flat => case.letters[1] is 'ㅗ' | 'ㅜ'
+    :without_u => case.letters[1] != 'ㅜ'
+    :open => case.letters.size == 2
+    :closed => case.letters.size == 3
+    :not_nieun => case.letters.get(2) != 'ㄴ'
+  }
+}
+
+// These have every combination that the clauses can tell apart.
+fn spellings() -> List<Text> {
+  ["ㄱ", "ㄴ"].flat_map(initial => {
+    ["ㅗ", "ㅜ", "ㅏ"].flat_map(vowel => ["", "ㄱ", "ㄴ"].map(final => "{initial}{vowel}{final}"))
+  })
+}
+
+fn cases_of(clauses: [Clause]) -> List<Case> {
+  spellings()
+    .flat_map(word => List.filled_by(word.char_count(), at => Case {
+      letters: word.char_list(),
+      at,
+    }))
+    .filter(case => clauses.all(clause => clause.holds(case)))
+}
+
+// Returns the matching variants that no other one is narrower than.
+fn model_choice(scopes: [List<Case>], case: Case) -> List<Text> {
+  var names = List<Text>()
+  for at, scope in scopes {
+    is_beaten = scopes.any(
+      other => other.has(case) and other.size < scope.size and other.all(each => scope.has(each))
+    )
+    if scope.has(case) and not is_beaten { names.push("mark v{at}") }
+  }
+
+  names
+}
+
+type Variants = List<(Clause?, Clause?)> where 1 <= it.size <= 5
+
+test "variants are chosen as a plain model chooses them" (drawn: Variants) {
+  var text = `layout a when final none { draw initial draw vowel }`, scopes = List<List<Case>>()
+  text.add(`layout b when final any { draw initial draw vowel draw final }`)
+  for letter in "ㄱㄴㅗㅜㅏ".chars { text.add("letter {letter} \{ draw mark }") }
+  for at, (first, second) in drawn {
+    clauses = [first, second].filter_map(clause => clause)
+    condition: Text = if clauses.is_empty() {
+      ""
+    } else {
+      "when " + clauses.map(clause => clause.words).join(" and ")
+    }
+
+    text.add("part mark v{at} {condition} \{ stroke 0,0 to 9,9 }")
+    scopes.push(cases_of(clauses))
+  }
+
+  if scopes.any(scope => scope.is_empty()) {
+    expect parser.parse(text) fails scan.ParseError {
+      message: "no syllable meets this condition",
+      ..,
+    }
+
+    return
+  }
+
+  style = parser.parse(text)
+  for word in spellings() {
+    syllable = hangul.read_syllables(word)[0]
+    choices = List.filled_by(word.char_count(), at => model_choice(scopes, Case {
+      letters: word.char_list(),
+      at,
+    }))
+
+    unsettled = choices.first_where(names => names.size != 1)
+    block = compile(style, syllable) catch problem {
+      match problem {
+        :tie(_, tied) => expect unsettled == tied.map(source => source.name)
+        :no_rule(_) => expect unsettled?.size == 0
+      }
+
+      continue
+    }
+
+    expect block.strokes.map(stroke => List.filled(1, stroke.sources[1].name)) == choices
   }
 }

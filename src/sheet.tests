@@ -54,3 +54,19 @@ test "nothing runs off the bottom of a page" (side: SquareSide) {
     }
   }
 }
+
+// Cuts the style short, or changes one of its characters.
+test "a damaged style is refused or drawn, and never crashes" (position: u16, new_char: Char?) {
+  var chars = studio_text.char_list()
+  at = Int(position) % chars.size
+  if new_char is some(char) { chars[at] = char } else { chars.truncate(at) }
+  style = parser.parse(chars.map(char => "{char}").join("")) catch e {
+    expect e.line >= 1 and not e.message.is_empty()
+    return
+  }
+
+  for syllable in hangul.read_syllables("가쀍황") {
+    block = compiler.compile(style, syllable) catch _ { continue }
+    expect document([block], style.sizes).count("<circle") == block.strokes.size
+  }
+}

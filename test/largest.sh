@@ -1,0 +1,46 @@
+#!/bin/sh
+# Runs every modern syllable through each command of the built program, and the deepest nesting.
+set -eu
+
+studio=$(dirname "$0")/../styles/studio.hoek
+
+expect_count() {
+  found=$(grep -cF -- "$2" "$1" || true)
+  [ "$found" = "$3" ] || { echo "expected '$2' on $3 lines of $1, but found $found"; exit 1; }
+}
+
+for initial in ㄱ ㄲ ㄴ ㄷ ㄸ ㄹ ㅁ ㅂ ㅃ ㅅ ㅆ ㅇ ㅈ ㅉ ㅊ ㅋ ㅌ ㅍ ㅎ; do
+  for vowel in ㅏ ㅐ ㅑ ㅒ ㅓ ㅔ ㅕ ㅖ ㅗ ㅘ ㅙ ㅚ ㅛ ㅜ ㅝ ㅞ ㅟ ㅠ ㅡ ㅢ ㅣ; do
+    for final in '' ㄱ ㄲ ㄳ ㄴ ㄵ ㄶ ㄷ ㄹ ㄺ ㄻ ㄼ ㄽ ㄾ ㄿ ㅀ ㅁ ㅂ ㅄ ㅅ ㅆ ㅇ ㅈ ㅊ ㅋ ㅌ ㅍ ㅎ; do
+      echo "$initial$vowel$final"
+    done
+  done
+done > syllables
+
+"$PROGRAM" check "$studio" > checked
+expect_count checked '11,172 of 11,172' 1
+
+"$PROGRAM" explain "$studio" < syllables > explained
+expect_count explained ', layout ' 11172
+strokes=$(grep -c '^ ' explained)
+
+# Each stroke that's explained is drawn once in a model, and has one number.
+for command in draw sheet; do
+  "$PROGRAM" $command "$studio" -o drawn < syllables
+  expect_count drawn 'class="model"' 11172
+  expect_count drawn '</title></path>' "$strokes"
+  expect_count drawn '<circle' "$strokes"
+done
+
+# Parts and boxes can each be nested 1,000 deep.
+awk 'BEGIN {
+  print "layout a when final none { draw initial  draw vowel }"
+  print "letter ㅇ { draw p999 }  letter ㅣ { draw p999 }"
+  for (i = 2; i <= 999; i++) print "part p" i " { draw p" i - 1 " }"
+  printf "part p1 { "
+  for (i = 1; i <= 999; i++) printf "down { 1: "
+  printf "stroke 0,0 to 100,100"
+  for (i = 0; i <= 999; i++) printf " }"
+}' > deep.hoek
+"$PROGRAM" sheet deep.hoek 이 -o drawn
+expect_count drawn '<circle' 2
