@@ -24,12 +24,14 @@ pub const full_frame = Frame {
   bottom_right: Point { x: whole, y: whole },
 }
 
+// Whether `part` is that fraction of `length`, rounded down.
+spec fn is_in_proportion(part: Int, length: Int, fraction: Int) -> Bool {
+  part * whole <= length * fraction < (part + 1) * whole
+}
+
 fn between(low: Fraction, high: Fraction, fraction: Fraction) -> Fraction {
   require low <= high
-  claim low <= result <= high
-
-  // It's exactly in proportion, but for rounding down.
-  claim (result - low) * whole <= (high - low) * fraction < (result - low + 1) * whole
+  claim low <= result <= high and is_in_proportion(result - low, high - low, fraction)
 
   low + (high - low) * fraction / whole
 }
@@ -42,6 +44,8 @@ pub spec fn Frame.holds(self, point: Point) -> Bool {
 pub fn Point.placed(self, frame: Frame) -> Point {
   claim frame.holds(result)
   claim if frame == full_frame { result == self }
+  claim is_in_proportion(result.x - frame.top_left.x, frame.bottom_right.x - frame.top_left.x, @x)
+  claim is_in_proportion(result.y - frame.top_left.y, frame.bottom_right.y - frame.top_left.y, @y)
 
   Point {
     x: between(frame.top_left.x, frame.bottom_right.x, @x),
