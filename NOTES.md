@@ -12,3 +12,17 @@
 4. Resizing a letter moves its strokes, and never changes the width of my brush.
 5. A letter stays inside the box that I gave it, however deeply it's nested.
 6. The rule that's named for a stroke is the rule that drew it.
+
+## Other rules
+- A style may leave letters out. Only the syllables that need them are refused, though `check` reports them and exits with 1. An unused rule is just a note.
+- If any syllable can't be drawn, no output is written, and an existing file is kept. `--out` never overwrites the style.
+- A part or a letter that's drawn by another has to be defined, and no shape may be drawn inside itself, even by variants that never meet.
+- A condition always looks at the syllable's own letters. Inside ㄲ, the initial is ㄲ and not ㄱ.
+- A condition that no syllable can meet is a mistake, and so are two rules with the same name.
+- Letters are written in the order that their layout lists them.
+- A part's variant may draw nothing, but a letter's has to have a step.
+- Points, including a curve's `via` points, lie from 0 to 100, with up to four decimal places. A box can't be empty or mirrored. Millimeters have up to two places.
+- A square is at most 180 mm, to fit A4, and the brush is narrower than the square.
+- Boxes, and parts within parts, each nest up to 1,000 deep. Deeper ones are refused so that they can't overflow the stack.
+- A compound letter is spelled as one letter (ㄺ or ㅘ, not ㄹㄱ or ㅗㅏ). Anything but modern Korean and white space is refused, including punctuation.
+- A number sits on its stroke, near the start. If other numbers are in the way it goes beside it with a pointer, and it overlaps one only if there's no room nearby. A stroke has no arrowhead if it's a dot or numbers cover it.
