@@ -97,7 +97,6 @@ fn Condition.beats(self, other: Condition, context: Context) -> Bool {
 
   if not (@matches(context) and other.matches(context)) { return false }
   proof within_means_implies(self, other, context)
-  proof within_means_implies(other, self, context)
   @is_within(other) and not other.is_within(self)
 }
 
