@@ -18,8 +18,13 @@ pub type Subject = layout | shape(Text)
 
 pub type Problem = no_rule(Subject) | tie(Subject, List<Source>)
 
-// A layout has no place of its own, and its condition can't test one, so any place would do.
-pub fn layout_context(syllable: Syllable) -> Context { Context { syllable, place: :initial } }
+// A layout has no place of its own, and its condition can't test one, so any place that every
+// syllable has would do.
+pub fn layout_context(syllable: Syllable) -> Context {
+  claim result.syllable == syllable and result.place != :final
+
+  Context { syllable, place: :initial }
+}
 
 pub fn compile(style: Style, syllable: Syllable) -> Block {
   claim if succeeds {
@@ -35,6 +40,14 @@ pub fn compile(style: Style, syllable: Syllable) -> Block {
   claim succeeds
     == (variants.choose(style.layouts, layout_context(syllable)) is :winner(at)
       and every slot in style.layouts[at].steps { is_slot_settled(style, syllable, slot) })
+
+  // The problem that it reports is one that this syllable really has.
+  claim if fails Problem(problem) {
+    is_problem_with(problem, style.layouts, :layout, layout_context(syllable)) or any place: Place {
+      syllable.letter(place) is not none
+        and is_shape_problem(problem, style, Context { syllable, place })
+    }
+  }
 
   // No stroke strays from the box that the layout gave its letter.
   claim if succeeds {
@@ -79,6 +92,8 @@ fn winner<T>(rules: [Rule<T>], subject: Subject, context: Context) -> Size {
     variants.choose(rules, context) == :winner(result) and result < rules.size
   }
 
+  claim if fails Problem(problem) { is_problem_with(problem, rules, subject, context) }
+
   match variants.choose(rules, context) {
     :winner(at) => at
     :tie(tied) => fail Problem.tie(subject, tied.map(at => rules[at].source))
@@ -95,6 +110,7 @@ fn expand(style: Style, name: Str, context: Context, levels: Size) -> List<Strok
   }
 
   claim succeeds == is_settled(style, name, context, levels)
+  claim if fails Problem(problem) { is_shape_problem(problem, style, context) }
 
   rules = style.variants_of(name)
   rule = rules[winner(rules, :shape(name), context)]
@@ -176,4 +192,30 @@ spec fn is_settled(style: Style, name: Str, context: Context, levels: Int) -> Bo
   levels > 0 and variants.choose(rules, context) is :winner(at) and every step in rules[at].steps {
     if step is :shape(inner, _) { is_settled(style, inner, context, levels - 1) }
   }
+}
+
+// Whether `problem` names this subject, and says truly why none of its rules wins.
+spec fn is_problem_with<T>(
+  problem: Problem,
+  rules: [Rule<T>],
+  subject: Subject,
+  context: Context,
+) -> Bool {
+  match problem {
+    :no_rule(named) => named == subject and variants.choose(rules, context) is :no_match
+    :tie(named, sources) => named == subject
+      and variants.choose(rules, context) is :tie(tied)
+      and sources.size == tied.size
+      and every at in 0..tied.size {
+        tied[at] < rules.size and sources[at] == rules[tied[at]].source
+      }
+  }
+}
+
+spec fn is_shape_problem(problem: Problem, style: Style, context: Context) -> Bool {
+  subject = match problem {
+    :no_rule(named) | :tie(named, _) => named
+  }
+
+  subject is :shape(name) and is_problem_with(problem, style.variants_of(name), subject, context)
 }

@@ -26,6 +26,11 @@ pub fn Place.letters(self) -> [Char] {
 pub fn is_letter(letter: Char) -> Bool { Place.all.any(place => place.letters().has(letter)) }
 
 pub fn Syllable.letter(self, place: Place) -> Char? {
+  // The compiler's claims call this too, so they can't catch a slip in it.
+  claim if place == :initial { result == @initial }
+  claim if place == :vowel { result == @vowel }
+  claim if place == :final { result == @final }
+
   match place {
     :initial => @initial
     :vowel => @vowel

@@ -42,6 +42,13 @@ fn times_drawn(layout: Rule<Slot>, place: Place) -> Int {
 
 // A style needn't define every letter, so this may be empty.
 pub fn Style.variants_of(self, name: Str) -> [Rule<Step>] {
+  // The compiler's claims call this too, so they can't catch a slip in it.
+  claim every defined, rules in @shapes {
+    if defined == name { identical(result, rules) }
+  }
+
+  claim if not @shapes.has(name) { result.is_empty() }
+
   if @shapes.get(name) is some(rules) { rules } else { [] }
 }
 

@@ -23,14 +23,42 @@ pub data Source { name: Text, line: Int }
 // The numbers are positions in the list of rules.
 pub type Choice = winner(Size) | tie(List<Size>) | no_match
 
+// The claims about choosing are all in terms of `matches`. Those on `always`, `keep_places` and
+// `keep_letters` say what it has to answer for every condition that a style can have.
 pub fn Condition.always() -> Condition {
+  claim every context: Context { result.matches(context) == is_real(context) }
+
   var places_and_finals = Set<(Place, Char?)>()
-  for place in Place.all {
+  for done, place in Place.all {
+    invariant every pair: (Place, Char?) {
+      places_and_finals.has(pair) == (Place.all[..done].has(pair.0) and can_occur(pair.0, pair.1))
+    }
+
     if place != :final { places_and_finals.add((place, none)) }
-    for final in hangul.finals { places_and_finals.add((place, final)) }
+    spec before = places_and_finals
+    for at, final in hangul.finals {
+      invariant every pair: (Place, Char?) {
+        places_and_finals.has(pair)
+          == (before.has(pair)
+            or (pair.0 == place and pair.1 is some(letter) and hangul.finals[..at].has(letter)))
+      }
+
+      places_and_finals.add((place, final))
+    }
   }
 
   Condition { initials: Set.of(hangul.initials), vowels: Set.of(hangul.vowels), places_and_finals }
+}
+
+// Whether it's a modern syllable, and has a letter in that place.
+spec fn is_real(context: Context) -> Bool {
+  hangul.initials.has(context.syllable.initial)
+    and hangul.vowels.has(context.syllable.vowel)
+    and can_occur(context.place, context.syllable.final)
+}
+
+spec fn can_occur(place: Place, final: Char?) -> Bool {
+  if final is some(letter) { hangul.finals.has(letter) } else { place != :final }
 }
 
 pub fn Condition.matches(self, context: Context) -> Bool {
@@ -54,11 +82,19 @@ pub fn Condition.allows(self, has_final: Bool) -> Bool {
 
 // Keeps only the contexts in which the shape is drawn in one of these places.
 pub fn Condition.keep_places(edit self, places: [Place]) {
+  claim every context: Context {
+    @matches(context) == ((old self).matches(context) and places.has(context.place))
+  }
+
   @places_and_finals.retain(((place, _)) => places.has(place))
 }
 
 // Keeps only the syllables whose letter in a place passes a test, which gets none for no final.
 pub fn Condition.keep_letters(edit self, place: Place, is_kept: fn(Char?) -> Bool) {
+  claim every context: Context {
+    @matches(context) == ((old self).matches(context) and is_kept(context.syllable.letter(place)))
+  }
+
   match place {
     :initial => @initials.retain(initial => is_kept(initial))
     :vowel => @vowels.retain(vowel => is_kept(vowel))
