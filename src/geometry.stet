@@ -61,8 +61,54 @@ pub proof fn placing_keeps_direction(from: Point, to: Point, frame: Frame) {
 
 pub fn Frame.placed(self, outer: Frame) -> Frame {
   claim outer.holds(result.top_left) and outer.holds(result.bottom_right)
+  claim result.top_left == @top_left.placed(outer)
+  claim result.bottom_right == @bottom_right.placed(outer)
 
   Frame { top_left: @top_left.placed(outer), bottom_right: @bottom_right.placed(outer) }
+}
+
+// Two nested frames can be merged into one. A point then lands where it would have if it had been
+// placed in each in turn, to within a millionth.
+pub proof fn nested_proportions_multiply(point: Point, inner: Frame, outer: Frame) {
+  spec merged = point.placed(inner.placed(outer))
+  spec in_turn = point.placed(inner).placed(outer)
+  claim -1 <= merged.x - in_turn.x <= 1 and -1 <= merged.y - in_turn.y <= 1
+
+  nesting_along_axis(
+    outer.top_left.x, outer.bottom_right.x, inner.top_left.x, inner.bottom_right.x, point.x,
+  )
+  nesting_along_axis(
+    outer.top_left.y, outer.bottom_right.y, inner.top_left.y, inner.bottom_right.y, point.y,
+  )
+}
+
+// Each way rounds down twice, so both fall short of the exact position by less than 2 millionths.
+proof fn nesting_along_axis(
+  low: Fraction,
+  high: Fraction,
+  near: Fraction,
+  far: Fraction,
+  fraction: Fraction,
+) {
+  require low <= high, near <= far, between(low, high, near) <= between(low, high, far)
+
+  spec merged = between(between(low, high, near), between(low, high, far), fraction) - low
+  spec in_turn = between(low, high, between(near, far, fraction)) - low
+  claim -1 <= merged - in_turn <= 1
+
+  spec length = high - low
+  spec exact = length * (near * (whole - fraction) + far * fraction)
+  spec inside = between(near, far, fraction)
+  prove length * inside * whole <= exact <= length * (inside + 1) * whole
+  prove in_turn * whole * whole <= exact < (in_turn + 2) * whole * whole
+
+  spec start = between(low, high, near) - low
+  spec end = between(low, high, far) - low
+  prove start * whole * (whole - fraction)
+    <= length * near * (whole - fraction)
+    <= (start + 1) * whole * (whole - fraction)
+  prove end * whole * fraction <= length * far * fraction <= (end + 1) * whole * fraction
+  prove merged * whole * whole <= exact < (merged + 2) * whole * whole
 }
 
 spec fn Segment.points(self) -> [Point] {
@@ -104,10 +150,26 @@ pub fn Trace.placed(self, frame: Frame) -> Trace {
   Trace { start: @start.placed(frame), segments: @segments.map(segment => segment.placed(frame)) }
 }
 
+spec fn Point.along(self, axis: Axis) -> Int {
+  if axis == :across { @x } else { @y }
+}
+
+spec fn Point.sideways(self, axis: Axis) -> Int {
+  if axis == :across { @y } else { @x }
+}
+
+// Whether `fraction` is `part` out of `total`, rounded down.
+spec fn is_share(fraction: Int, part: Int, total: Int) -> Bool {
+  fraction * total <= whole * part < (fraction + 1) * total
+}
+
 // Returns the strip of a box that runs from `from` to `to`, out of `total`, along an axis.
 // Neighbors share an edge exactly, since each edge is rounded from its own running total.
 pub fn strip(axis: Axis, from: Int, to: Int, total: Int) -> Frame {
   require 0 <= from <= to <= total and total > 0
+  claim is_share(result.top_left.along(axis), from, total)
+  claim is_share(result.bottom_right.along(axis), to, total)
+  claim result.top_left.sideways(axis) == 0 and result.bottom_right.sideways(axis) == whole
 
   near = edge(from, total)
   far = edge(to, total)
@@ -117,9 +179,20 @@ pub fn strip(axis: Axis, from: Int, to: Int, total: Int) -> Frame {
   }
 }
 
+// Strips that follow each other neither overlap nor leave a gap, and together they fill the box.
+pub proof fn strips_meet(axis: Axis, from: Int, middle: Int, to: Int, total: Int) {
+  require 0 <= from <= middle <= to <= total and total > 0
+
+  spec first = strip(axis, from, middle, total)
+  spec second = strip(axis, middle, to, total)
+  claim first.bottom_right.along(axis) == second.top_left.along(axis)
+  claim if from == 0 { first.top_left == full_frame.top_left }
+  claim if to == total { second.bottom_right == full_frame.bottom_right }
+}
+
 fn edge(part: Int, total: Int) -> Fraction {
   require 0 <= part <= total and total > 0
-  claim result * total <= whole * part < (result + 1) * total
+  claim is_share(result, part, total)
 
   whole.mul_div(part, total, :floor) else never
 }

@@ -53,6 +53,12 @@ pub fn Style.variants_of(self, name: Str) -> [Rule<Step>] {
 }
 
 pub fn Step.placed(self, frame: Frame) -> Step {
+  claim match self {
+    :stroke(trace) => result == :stroke(trace.placed(frame))
+    :shape(name, inner) =>
+      result is :shape(same, moved) and same == name and moved == inner.placed(frame)
+  }
+
   match self {
     :stroke(trace) => :stroke(trace.placed(frame))
     :shape(name, inner) => :shape(name, inner.placed(frame))
