@@ -4,6 +4,7 @@ part parser_conditions, parser_links, parser_steps
 import graph
 import scan
 import unicode
+import ./arrangement { Arrangement, Share, Weight }
 import ./geometry { Frame, Point, Segment, Trace }
 import ./hangul { Place }
 import ./paper { Millimeters, Sizes }
@@ -75,7 +76,7 @@ fn Parser.layout_rule(edit self, start: Size) {
   source = @new_source(@new_name("layout"), start, @layouts)
   condition = @condition(allows_as: false)
   var slots = List<Slot>()
-  for step in @block() {
+  for step in @body() {
     slot = as_slot(step)
       else fail @input.error_at(start, "a layout can only draw `initial`, `vowel` and `final`")
 
@@ -130,7 +131,7 @@ fn Parser.part_rule(edit self, start: Size) {
 fn Parser.variant(edit self, shape: Str, start: Size) -> Rule<Step> {
   name: Text = if @peek_word() is "" | "when" { shape } else { "{shape} {@word()}" }
   source = @new_source(name, start, @shapes.get_or_insert(shape, []))
-  rule = Rule { source, condition: @condition(allows_as: true), steps: @block() }
+  rule = Rule { source, condition: @condition(allows_as: true), steps: @body() }
   for step in rule.steps {
     if step is :shape(to, _) { @links.push(Link { from: shape, to, offset: start }) }
   }

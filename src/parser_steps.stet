@@ -1,58 +1,53 @@
-// Reads what a rule draws. Nested boxes are resolved here, so a rule is a flat list of steps.
+// Reads what a rule draws.
 part of parser
 
 // With four places, a percentage is a whole number of geometry's millionths.
 type Number = Decimal(4)
 
-// `from` and `to` are running totals of the shares.
-type Strip { from: Int, to: Int, steps: List<Step> }
-
 const number_chars = ascii_set("0123456789.-")
 
-fn Parser.block(edit self) -> List<Step> {
+// Reads all that a rule draws.
+fn Parser.body(edit self) -> List<Step> { @block().flattened() }
+
+fn Parser.block(edit self) -> Arrangement {
   @input.expect_token("\{")
-  var steps = List<Step>()
-  while not @input.eat_token("}") { steps.append(@step()) }
-  steps
+  var items = List<Arrangement>()
+  while not @input.eat_token("}") { items.push(@step()) }
+  :sequence(items)
 }
 
-fn Parser.step(edit self) -> List<Step> {
+fn Parser.step(edit self) -> Arrangement {
   max_depth style.max_nesting
 
   start = @next_offset()
-  steps: List<Step> = match @word() {
-    "stroke" => [:stroke(@trace())]
-    "draw" => [:shape(@shape_name(), geometry.full_frame)]
-    "across" => @strips(:across)
-    "down" => @strips(:down)
+  drawn: Arrangement = match @word() {
+    "stroke" => :single(:stroke(@trace()))
+    "draw" => :single(:shape(@shape_name(), geometry.full_frame))
+    "across" => :shared(:across, @shares())
+    "down" => :shared(:down, @shares())
     "" if @input.peek_byte() == '{' => @block()
     else => fail @input.error_at(start, "expected `stroke`, `draw`, `across`, `down` or `}`")
   }
 
-  if not @eat_keyword("in") { return steps }
-  frame = @frame()
-  steps.map(step => step.placed(frame))
+  if @eat_keyword("in") { :fitted(drawn, @frame()) } else { drawn }
 }
 
-// Reads a list such as `{ 2: draw ㄱ  1: gap  2: draw ㄱ }`, which shares out a box along an axis.
-fn Parser.strips(edit self, axis: geometry.Axis) -> List<Step> {
+// Reads a list such as `{ 2: draw ㄱ  1: gap  2: draw ㄱ }`.
+fn Parser.shares(edit self) -> List<Share> {
   @input.expect_token("\{")
-  var strips = List<Strip>(), total = 0
+  var shares = List<Share>(), total = 0
   while not @input.eat_token("}") {
     start = @next_offset()
-    share = @decimal<Number>().units
-    if share <= 0 { fail @input.error_at(start, "a share has to be above 0") }
-    end = total.checked_add(share)
+    weight = Weight.of(@decimal<Number>().units)
+      else fail @input.error_at(start, "a share has to be above 0")
+    total = total.checked_add(weight)
       else fail @input.error_at(start, "the shares are too large to add up")
     @input.expect_token(":")
-    if not @eat_keyword("gap") { strips.push(Strip { from: total, to: end, steps: @step() }) }
-    total = end
+    contents: Arrangement = if @eat_keyword("gap") { :sequence([]) } else { @step() }
+    shares.push(Share { weight, contents })
   }
 
-  strips.flat_map(strip => {
-    frame = geometry.strip(axis, strip.from, strip.to, total)
-    strip.steps.map(step => step.placed(frame))
-  })
+  shares
 }
 
 fn Parser.shape_name(edit self) -> Text {
