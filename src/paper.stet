@@ -1,6 +1,6 @@
 // Lengths on paper, and where a block's points fall in a practice square.
 import vectors { Vec2 }
-import ./geometry { Point }
+import ./geometry { Fraction, Point }
 
 pub type Millimeters = Decimal(2)
 
@@ -49,8 +49,25 @@ pub fn plain(length: Millimeters) -> Text { length.text().without_trailing_zeros
 
 // The block is inset by half the brush, so that ink at its very edge is still inside the square.
 pub fn Sizes.spot(self, point: Point) -> Spot {
+  claim is_near(result.x, @position(point.x)) and is_near(result.y, @position(point.y))
+
+  // Wherever the brush is, all of its width is inside the square.
+  claim @has_room_at(result.x) and @has_room_at(result.y)
+
   room = F64(@square - @brush)
   inset = F64(@brush) / 2.0 + room * margin
   scale = room * (1.0 - 2.0 * margin) / F64(geometry.whole)
   Vec2 { x: inset + F64(point.x) * scale, y: inset + F64(point.y) * scale }
+}
+
+// The block is centered, and takes up 82% of the room that the middle of the brush has.
+spec fn Sizes.position(self, fraction: Fraction) -> F64 {
+  from_middle = F64(fraction) / 1_000_000.0 - 0.5
+  F64(@square) / 2.0 + from_middle * 0.82 * (F64(@square) - F64(@brush))
+}
+
+spec fn is_near(length: F64, exact: F64) -> Bool { (length - exact).abs() <= 1e-9 }
+
+spec fn Sizes.has_room_at(self, position: F64) -> Bool {
+  F64(@brush) / 2.0 <= position <= F64(@square) - F64(@brush) / 2.0
 }
