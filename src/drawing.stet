@@ -4,9 +4,9 @@ import markup
 import unicode
 import vectors { Vec2 }
 import ./compiler { Block }
-import ./geometry { Point, Trace }
+import ./ink
 import ./numbering { Annotation, Station }
-import ./paper { Sizes, Spot }
+import ./paper { Sizes, number, xy }
 import ./report
 
 pub const text_size = 2.8
@@ -56,15 +56,12 @@ pub fn text_width(text: Str) -> F64 {
 
 // Returns the square that a student copies from.
 pub fn model(block: Block, sizes: Sizes) -> Html {
-  var paths = List<Html>()
-  for at, stroke in block.strokes {
-    title = "{at + 1}: {report.trail(stroke)}"
-    paths.push("<path d=\"{path_data(stroke.trace, sizes)}\"><title>{title}</title></path>\n")
-  }
+  claim result.text()
+    .starts_with(empty_square(sizes).text() + ink.strokes(block.strokes, :model, sizes).text())
 
   annotations = numbering.annotate(block.strokes.map(stroke => stroke.trace), sizes)
-  ink = inked("model", "#222", sizes, paths)
-  "{empty_square(sizes)}{ink}{arrows(annotations, sizes)}{numbers(annotations, sizes)}"
+  inked = ink.strokes(block.strokes, :model, sizes)
+  "{empty_square(sizes)}{inked}{arrows(annotations, sizes)}{numbers(annotations, sizes)}"
 }
 
 // Arrowheads are drawn in white, within the ink.
@@ -112,12 +109,10 @@ fn numbers(annotations: [Annotation], sizes: Sizes) -> Html {
 
 // Returns a square with the same strokes in pale gray, for a student to paint over.
 pub fn tracing(block: Block, sizes: Sizes) -> Html {
-  var paths = List<Html>()
-  for stroke in block.strokes {
-    paths.push("<path d=\"{path_data(stroke.trace, sizes)}\"/>\n")
-  }
+  claim result.text()
+    == empty_square(sizes).text() + ink.strokes(block.strokes, :tracing, sizes).text()
 
-  "{empty_square(sizes)}{inked("tracing", "#ddd", sizes, paths)}"
+  "{empty_square(sizes)}{ink.strokes(block.strokes, :tracing, sizes)}"
 }
 
 pub fn empty_square(sizes: Sizes) -> Html {
@@ -129,29 +124,3 @@ pub fn empty_square(sizes: Sizes) -> Html {
 
     """
 }
-
-// This is the only place that gives strokes a width.
-fn inked(class: Str, color: Str, sizes: Sizes, paths: [Html]) -> Html {
-  width = paper.plain(sizes.brush)
-  "<g class=\"{class}\" fill=\"none\" stroke=\"{color}\" stroke-width=\"{width}\">\n{paths}</g>\n"
-}
-
-fn path_data(trace: Trace, sizes: Sizes) -> Text {
-  var text = "M{pair(trace.start, sizes)}"
-  for segment in trace.segments {
-    text.add(match segment {
-      :line(end) => " L{pair(end, sizes)}"
-      :quadratic(control, end) => " Q{pair(control, sizes)} {pair(end, sizes)}"
-      :cubic(first, second, end) =>
-        " C{pair(first, sizes)} {pair(second, sizes)} {pair(end, sizes)}"
-    })
-  }
-
-  text
-}
-
-fn pair(point: Point, sizes: Sizes) -> Text { xy(sizes.spot(point)) }
-
-fn xy(spot: Spot) -> Text { "{number(spot.x)},{number(spot.y)}" }
-
-fn number(length: F64) -> Text { length.to_fixed(2).without_trailing_zeros() }

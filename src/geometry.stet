@@ -111,7 +111,7 @@ proof fn nesting_along_axis(
   prove merged * whole * whole <= exact < (merged + 2) * whole * whole
 }
 
-spec fn Segment.points(self) -> [Point] {
+pub spec fn Segment.points(self) -> [Point] {
   match self {
     :line(end) => [end]
     :quadratic(control, end) => [control, end]

@@ -71,3 +71,8 @@ spec fn is_near(length: F64, exact: F64) -> Bool { (length - exact).abs() <= 1e-
 spec fn Sizes.has_room_at(self, position: F64) -> Bool {
   F64(@brush) / 2.0 <= position <= F64(@square) - F64(@brush) / 2.0
 }
+
+// Positions are written to the nearest 0.01 mm.
+pub fn number(length: F64) -> Text { length.to_fixed(2).without_trailing_zeros() }
+
+pub fn xy(spot: Spot) -> Text { "{number(spot.x)},{number(spot.y)}" }
