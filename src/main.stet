@@ -4,6 +4,7 @@ import io
 import ./compiler { Block }
 import ./drawing
 import ./hangul { Syllable }
+import ./ink
 import ./paper { Millimeters, Sizes }
 import ./parser
 import ./report
@@ -59,8 +60,27 @@ fn read_input() -> Text {
 
 // Returns a block for every syllable, or fails with the problems of all that can't be drawn.
 fn compile_all(style: Style, syllables: [Syllable]) -> List<Block> {
+  claim if succeeds {
+    result.size == syllables.size and every at in 0..syllables.size {
+      compiler.compile(style, syllables[at]) returns block and block == result[at]
+    }
+  }
+
+  claim if fails {
+    any syllable in syllables { not compiler.compile(style, syllable) returns _ }
+  }
+
   var blocks = List<Block>(), problems: report.Problems = Map()
-  for syllable in syllables {
+  for at, syllable in syllables {
+    invariant if problems.is_empty() {
+      blocks.size == at and every done in 0..at {
+        compiler.compile(style, syllables[done]) returns block and block == blocks[done]
+      }
+    }
+
+    invariant problems.is_empty()
+      or any done in syllables { not compiler.compile(style, done) returns _ }
+
     block = compiler.compile(style, syllable) catch problem {
       problems.get_or_insert(problem, []).push_unique(syllable)
       continue
@@ -92,6 +112,18 @@ fn render(file: cli.File, syllables: [Text], output: Output, renderer: fn([Block
 
 // Returns the exit code.
 fn run(command: Command) -> u8 {
+  // Every stroke is inked with the brush that was asked for, or else the style's.
+  claim before ink.strokes(_, _, sizes) {
+    command is :sheet(_, _, output) | :draw(_, _, output)
+      and last read_style returned style
+      and sizes.brush == (output.brush else style.sizes.brush)
+      and sizes.square == (output.square else style.sizes.square)
+  }
+
+  // Nothing is drawn on a guess, and no file is touched unless every syllable has its block.
+  claim before io.save_or_print(_, _) { compile_all returned _ }
+  claim never uses files except [io.read_text, io.is_same_file, io.save_or_print]
+
   match command {
     :sheet(file, syllables, output) => render(file, syllables, output, sheet.document)
     :draw(file, syllables, output) => render(file, syllables, output, drawing.picture)

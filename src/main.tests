@@ -52,6 +52,23 @@ test "every syllable that can't be drawn is reported, and none is printed" with 
   })
 }
 
+test "a tie between layouts names them" with scenarios {
+  stderr = """
+    can't draw 가: these layouts tie
+        beside (line 1)
+        again (line 9)
+      Narrow their conditions, or add a rule for just the cases that they share.
+
+    """
+  with_tool(() => {
+    write_file(
+      "tied",
+      small_style + "\n" + `layout again when final none { draw initial  draw vowel }`,
+    )
+    expect run_command("sheet tied 가") == CommandResult { exit_code: 1, stderr }
+  })
+}
+
 test "bad input has a message and an exit code" with scenarios {
   with_tool(() => {
     write_file("broken", "\npart a \{ strok }")
@@ -66,6 +83,9 @@ test "bad input has a message and an exit code" with scenarios {
       == CommandResult { exit_code: 2, stderr: "there are no syllables to draw\n" }
     expect run_command("explain absent 가")
       == CommandResult { exit_code: 2, stderr: "absent: no such file or folder\n" }
+    expect run_command("explain small", input: [0xb0, 0xa1])
+      == CommandResult { exit_code: 2, stderr: "standard input isn't UTF-8\n" }
+    expect run_command("draw small 가 --brush wide").exit_code == 2
   })
 }
 
@@ -77,6 +97,17 @@ test "check reports on the whole style" with scenarios {
       "can't draw 거 걱 걲 걳 건 걵 and 40 more: these rules for ㄱ tie\n"
     )
     expect checked.stdout.ends_with("\n2 of 11,172 syllables can be drawn.\n")
+  })
+}
+
+const studio_text: Str = embed "../styles/studio.hoek"
+
+test "an unused rule is only a note" with scenarios {
+  with_tool(() => {
+    write_file("spare", "part spare \{}\n" + studio_text)
+    expect run_command("check spare") == CommandResult {
+      stdout: "note: spare (line 1) is never used\n11,172 of 11,172 syllables can be drawn.\n",
+    }
   })
 }
 
