@@ -1,0 +1,76 @@
+// These read the ink back from whole pictures and sheets, which is where the proofs stop.
+import ./compiler { Block }
+import ./drawing
+import ./paper { Millimeters }
+import ./samples { Blocks, SheetSizes }
+import ./sheet
+import ./viewer { Square }
+
+test "every length that a brush can have is written exactly" {
+  for hundredths in 1..=18_000 {
+    expect Millimeters.read(paper.plain(Millimeters.units(hundredths)))?.units == hundredths
+  }
+}
+
+fn expect_ink(square: Square, class: Str, block: Block, sizes: Sizes) {
+  paths = square.marks_of(class, "path")
+  expect square.side == F64(sizes.square) and paths.size == block.strokes.size
+  for at, mark in paths {
+    expect Millimeters.read(mark.get("stroke-width")) == sizes.brush
+
+    // With these, the ink is just what a round brush of that width would leave, even for a dot.
+    expect mark.get("stroke-linecap") == "round" and mark.get("stroke-linejoin") == "round"
+    expect mark.get("fill") == "none" and mark.get("stroke-dasharray") == ""
+    expect mark.get("stroke") == if class == "model" { "#222" } else { "#ddd" }
+    if class == "model" {
+      expect mark.text == "{at + 1}: {block.strokes[at].sources[0].name} (line 1)"
+    }
+
+    found = mark.commands()
+    wanted = samples.commands(block.strokes[at].trace, square.corner, sizes)
+    expect found.map(step => (copy step.letter, step.points.size))
+      == wanted.map(step => (copy step.letter, step.points.size))
+    for index, step in found {
+      for which, point in step.points {
+        expect (point - wanted[index].points[which]).max_abs_component() <= samples.rounding
+      }
+    }
+  }
+}
+
+test "a picture has each block's strokes, with the chosen brush" (drawn: Blocks, sizes: Sizes) {
+  blocks = drawn.map(samples.block)
+  [page] = viewer.pages(drawing.picture(blocks, sizes)) else panic("one picture")
+  expect page.squares.size == blocks.size
+  for at, square in page.squares { expect_ink(square, "model", blocks[at], sizes) }
+}
+
+fn expect_sheet_ink(blocks: [Block], sizes: Sizes) {
+  squares = viewer.pages(sheet.document(blocks, sizes)).flat_map(page => page.squares)
+  each_has = squares.size / blocks.size
+  expect each_has >= 3 and each_has * blocks.size == squares.size
+  for at, block in blocks {
+    exercise = squares[at * each_has..(at + 1) * each_has]
+    expect_ink(exercise[0], "model", block, sizes)
+    for square in exercise[1..1 + each_has / 2] { expect_ink(square, "tracing", block, sizes) }
+    for square in exercise[1 + each_has / 2..] {
+      expect square.marks.all(mark => mark.get("class") == "")
+    }
+  }
+}
+
+test "a sheet has each block's strokes to copy and to trace, with the chosen brush" (
+  drawn: Blocks,
+  sizes: SheetSizes,
+) {
+  expect_sheet_ink(drawn.map(samples.block), sizes)
+}
+
+test "a sheet keeps its brush in the smallest and the largest squares" {
+  sizes = each(
+    Sizes { brush: 0.01, square: 0.02 },
+    Sizes { brush: 0.01, square: 180 },
+    Sizes { brush: 179.99, square: 180 },
+  )
+  expect_sheet_ink([samples.block([samples.line(0, 0, 10, 10)])], sizes)
+}

@@ -1,0 +1,75 @@
+// Blocks for the tests of pictures and sheets, and where their strokes belong on paper.
+import vectors { Vec2 }
+import ./compiler { Block, Stroke }
+import ./geometry { Point, Trace }
+import ./hangul { Syllable }
+import ./paper { Sizes, Spot }
+import ./variants { Source }
+import ./viewer { Command }
+
+// Each number is written to the nearest 0.01 mm.
+pub const rounding = 0.0051
+
+// Generated millionths would mostly be tiny, so these strokes are on a grid of tenths.
+type Tenths = Int where 0 <= it <= 10
+type Position = (Tenths, Tenths)
+type Piece = line(Position) | quadratic(Position, Position) | cubic(Position, Position, Position)
+type Pieces = List<Piece> where 1 <= it.size <= 3
+
+pub data Sketch { start: Position, pieces: Pieces }
+pub type Sketches = List<Sketch> where it.size <= 8
+pub type Blocks = List<Sketches> where 1 <= it.size <= 4
+
+// A row of tiny squares has thousands of them, so that's left to a test of its own.
+pub type SheetSizes = Sizes where it.square >= 10
+
+fn point(position: Position) -> Point { Point { x: position.0 * 100_000, y: position.1 * 100_000 } }
+
+pub fn block(sketches: Sketches) -> Block {
+  strokes = List.filled_by(sketches.size, at => {
+    segments: List<geometry.Segment> = sketches[at].pieces.map(piece => match piece {
+      :line(end) => :line(point(end))
+      :quadratic(control, end) => :quadratic(point(control), point(end))
+      :cubic(first, second, end) => :cubic(point(first), point(second), point(end))
+    })
+
+    Stroke {
+      trace: Trace { start: point(sketches[at].start), segments },
+      place: :initial,
+      sources: [Source { name: "rule{at}", line: 1 }],
+    }
+  })
+
+  Block {
+    syllable: Syllable { initial: 'ㄱ', vowel: 'ㅏ', final: none },
+    layout: Source { name: "beside", line: 1 },
+    strokes,
+  }
+}
+
+pub fn line(x: Tenths, y: Tenths, to_x: Tenths, to_y: Tenths) -> Sketch {
+  Sketch { start: (x, y), pieces: [:line((to_x, to_y))] }
+}
+
+// Returns a stroke's exact route on the page, in the square that has that corner.
+pub fn commands(trace: Trace, corner: Spot, sizes: Sizes) -> List<Command> {
+  var route: List<(Text, List<Point>)> = [("M", [trace.start])]
+  for segment in trace.segments {
+    route.push(match segment {
+      :line(end) => ("L", [end])
+      :quadratic(control, end) => ("Q", [control, end])
+      :cubic(first, second, end) => ("C", [first, second, end])
+    })
+  }
+
+  route.map(((letter, points)) => Command {
+    letter,
+    points: points.map(
+      each => corner + Vec2 { x: on_paper(each.x, sizes), y: on_paper(each.y, sizes) }
+    ),
+  })
+}
+
+fn on_paper(millionths: Int, sizes: Sizes) -> F64 {
+  F64(sizes.brush) / 2.0 + F64(sizes.square - sizes.brush) * (0.09 + 0.82 * F64(millionths) / 1e6)
+}

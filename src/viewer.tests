@@ -1,0 +1,151 @@
+// Reads a picture or a sheet back as a browser would place it, in millimeters on the page. It knows
+// only a few elements, attributes and CSS rules, and panics at any other, since that one might
+// scale, move or hide the ink. Before you teach it a new one, work out what that does to the brush.
+import html
+import vectors { Vec2 }
+import ./paper { Spot }
+
+// Something that's painted. Its attributes include those of the groups around it.
+pub data Mark { tag: Text, origin: Spot, attributes: Map<Text, Text>, text: Text = "" }
+
+// A practice square, with the marks inside it in the order that they're painted.
+pub data Square { corner: Spot, side: F64, marks: List<Mark> = [] }
+
+pub data Page { width: F64, height: F64, squares: List<Square> = [], labels: List<Mark> = [] }
+
+// One step of a path, such as `Q` with its two points.
+pub data Command { letter: Text, points: List<Spot> }
+
+const known_css = [
+  "@page \{ size: A4; margin: 0 }",
+  "body \{ margin: 0 }",
+  "svg \{ display: block }",
+  "svg + svg \{ break-before: page }",
+]
+
+table known_attributes(tag: Str) -> Str {
+  "html" or "head" or "title" or "style" or "body" => ""
+  "meta"   => "charset"
+  "svg"    => "xmlns width height viewBox viewbox font-family stroke-linecap stroke-linejoin"
+  "g"      => "class transform fill stroke stroke-width font-weight text-anchor"
+  "rect"   => "width height fill"
+  "path"   => "d stroke stroke-width stroke-dasharray"
+  "circle" => "cx cy r fill"
+  "text"   => "x y font-size fill"
+  else     => panic("an unknown element")
+}
+
+pub fn pages(document: Str) -> List<Page> {
+  var found = List<Page>(), open = List<Mark>(), css = ""
+  for token in html.tokens(document) {
+    match token {
+      :start(tag) => {
+        if tag.name == "svg" {
+          if open.any(outer => outer.tag == "svg") { panic("one drawing is inside another") }
+          found.push(blank_page(tag))
+        }
+
+        mark = mark_of(tag, open)
+        if tag.is_self_closing {
+          paint(edit found, mark)
+        } else if tag.name != "meta" {
+          open.push(mark)
+        }
+      }
+      :text(text) => if edit open.last() is some(inner) { inner.text.add(text) }
+      :end(name) => {
+        mark = open.pop() else panic("an end tag has no start")
+        if mark.tag != name { panic("the tags don't nest") }
+        if name == "style" { css.add(mark.text) }
+        if name == "title" and edit open.last() is some(titled) { titled.text.add(mark.text) }
+        if name is "rect" | "path" | "circle" | "text" { paint(edit found, mark) }
+      }
+      :comment(_) => {}
+    }
+  }
+
+  if not open.is_empty() { panic("an element is left open") }
+  if document.contains("<body") and css != known_css.join(" ") { panic("unknown CSS: {css}") }
+  found
+}
+
+fn blank_page(svg: html.Tag) -> Page {
+  width = svg.get("width")?.strip_suffix("mm") else panic("the width isn't in millimeters")
+  height = svg.get("height")?.strip_suffix("mm") else panic("the height isn't in millimeters")
+  if svg.get("viewbox") != "0 0 {width} {height}" { panic("a unit isn't a millimeter") }
+  Page { width: number(width), height: number(height) }
+}
+
+fn mark_of(tag: html.Tag, open: [Mark]) -> Mark {
+  var mark = Mark { tag: tag.name, origin: Vec2.zero(), attributes: Map() }
+  if open.last() is some(outer) {
+    mark.origin = outer.origin
+    mark.attributes = outer.attributes
+  }
+
+  for (name, value) in tag.attributes {
+    if not known_attributes(tag.name).words().has(name) { panic("an unknown attribute: {name}") }
+    mark.attributes[name] = value
+    if name == "transform" {
+      offset = value.strip_prefix("translate(")?.strip_suffix(")") else panic("it isn't just moved")
+      mark.origin = mark.origin + pair(offset, ' ')
+    }
+  }
+
+  mark
+}
+
+// Each square begins with its outline. Text without a class is a caption or a page's number.
+fn paint(edit found: List<Page>, mark: Mark) {
+  edit page = found.last() else panic("a mark is outside the drawings")
+  if mark.tag == "rect" and mark.get("width") == "100%" {
+    if not (page.squares.is_empty() and page.labels.is_empty()) {
+      panic("the background is on top")
+    }
+  } else if mark.tag == "rect" {
+    if mark.get("width") != mark.get("height") { panic("a square isn't square") }
+    page.squares.push(Square { corner: mark.origin, side: mark.length("width") })
+  } else if mark.tag == "text" and mark.get("class") == "" {
+    page.labels.push(mark)
+  } else {
+    edit square = page.squares.last() else panic("a mark comes before any square")
+    square.marks.push(mark)
+  }
+}
+
+pub fn Square.marks_of(self, class: Str, tag: Str) -> List<Mark> {
+  @marks.filter(mark => mark.get("class") == class and mark.tag == tag)
+}
+
+// Returns "" if it has no such attribute.
+pub fn Mark.get(self, name: Str) -> Str {
+  if @attributes.get(name) is some(value) { value } else { "" }
+}
+
+pub fn Mark.length(self, name: Str) -> F64 { number(@get(name)) }
+
+// A circle's center, or where a text's baseline is anchored.
+pub fn Mark.position(self) -> Spot {
+  (x, y) = if @tag == "circle" { ("cx", "cy") } else { ("x", "y") }
+  @origin + Vec2 { x: @length(x), y: @length(y) }
+}
+
+pub fn Mark.commands(self) -> List<Command> {
+  var commands = List<Command>()
+  for word in @get("d").replace("Z", " Z").words() {
+    has_letter = word[0].is_letter()
+    if has_letter { commands.push(Command { letter: word[..1], points: [] }) }
+    edit command = commands.last() else panic("a path begins with a letter")
+    digits = if has_letter { word[1..] } else { word }
+    if not digits.is_empty() { command.points.push(@origin + pair(digits, ',')) }
+  }
+
+  commands
+}
+
+fn pair(text: Str, separator: Ascii) -> Spot {
+  (x, some(y)) = text.cut(separator) else panic("{text} isn't two numbers")
+  Vec2 { x: number(x), y: number(y) }
+}
+
+fn number(text: Str) -> F64 { text.to_float() else panic("{text} isn't a number") }
