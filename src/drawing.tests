@@ -1,6 +1,8 @@
 import ./hangul
 import ./paper { Millimeters }
 import ./parser
+import ./samples { Blocks }
+import ./viewer
 
 const sample = """
   layout beside when final none \{ across \{ 3: draw initial  1: draw vowel } }
@@ -60,4 +62,21 @@ test "each stroke has its number, where it starts" {
   shown = group(drawn(sample, "기", Sizes { brush: 2, square: 102 }), "numbers")
   expect shown.split_text("</text>").filter_map(part => part.cut_last('>').1) == ["1", "2"]
   expect attributes(shown, "cx") == ["10", "92"] and attributes(shown, "cy") == ["10", "92"]
+}
+
+test "blocks go down the picture, each with its rules beside it, and nothing overlaps" (
+  sketches: Blocks,
+  sizes: Sizes,
+) {
+  blocks = sketches.map(samples.block)
+  [page] = viewer.pages(picture(blocks, sizes)) else panic("one picture")
+  expect page.squares.size == blocks.size
+  expect not page.has_overlap() and page.margin() >= 3.9
+  for at, square in page.squares {
+    bottom = page.squares.get(at + 1)?.corner.y else page.height
+    beside = page.labels.filter(line => square.corner.y < line.position().y < bottom)
+    expect beside.map(line => copy line.text) == report.legend(blocks[at])
+    expect beside.is_sorted_by(line => line.position().y)
+    expect beside.all(line => line.position().x > square.corner.x + square.side)
+  }
 }

@@ -1,6 +1,8 @@
 import ./hangul
 import ./paper { Millimeters }
 import ./parser
+import ./samples { Blocks, SheetSizes }
+import ./viewer { Page }
 
 const studio_text: Str = embed "../styles/studio.hoek"
 
@@ -53,6 +55,60 @@ test "nothing runs off the bottom of a page" (side: SquareSide) {
       expect band.cut(')').0.to_float() is some(top) and top + height <= 297.0 - 15.0
     }
   }
+}
+
+// Returns each page without its number, once that's been checked.
+fn numbered_pages(blocks: [Block], sizes: Sizes) -> List<Page> {
+  var pages = viewer.pages(document(blocks, sizes))
+  for at, edit page in pages {
+    expect page.width == 210.0 and page.height <= 297.0
+    expect not page.has_overlap() and page.margin() > 5.0
+    expect page.labels.pop()?.text == "{at + 1}"
+    expect not (page.squares.is_empty() and page.labels.is_empty())
+  }
+
+  pages
+}
+
+// Lists what a student meets, from left to right and down each page. A model is ■, and a run of
+// other squares is one □.
+fn in_reading_order(pages: [Page]) -> Text {
+  var items = List<Text>()
+  for page in pages {
+    squares = page.squares.map(
+      square => (
+        square.corner,
+        Text(if square.marks.any(mark => mark.get("class") == "arrows") { "■" } else { "□" }),
+      )
+    )
+    labels = page.labels.map(label => (label.position(), copy label.text))
+    for (_, text) in (squares + labels).sorted_by(((spot, _)) => (spot.y, spot.x)) {
+      if text != "□" or items.last() != "□" { items.push(text) }
+    }
+  }
+
+  items.join(" ")
+}
+
+fn expect_laid_out(blocks: [Block], sizes: Sizes) {
+  pages = numbered_pages(blocks, sizes)
+  expect pages.all(page => page.margin() >= 14.99)
+  expect in_reading_order(pages)
+    == blocks.map(block => "■ □ " + report.legend(block).join(" · ")).join(" ")
+}
+
+test "each exercise is followed by its rules, within the margins, and nothing overlaps" (
+  sketches: Blocks,
+  sizes: SheetSizes,
+) {
+  expect_laid_out(sketches.map(samples.block), sizes)
+}
+
+test "a long lesson with long captions is laid out in the same way" {
+  studio = parser.parse(studio_text)
+  blocks = hangul.read_syllables("쀍뼯가훑이쬃뙗붓글씨")
+    .map(syllable => compiler.compile(studio, syllable))
+  expect_laid_out(blocks, Sizes { brush: 2, square: each(15, 36, 60, 60.01, 84.5, 90, 90.01, 180) })
 }
 
 // Cuts the style short, or changes one of its characters.

@@ -149,3 +149,51 @@ fn pair(text: Str, separator: Ascii) -> Spot {
 }
 
 fn number(text: Str) -> F64 { text.to_float() else panic("{text} isn't a number") }
+
+data Bounds { top_left: Spot, bottom_right: Spot }
+
+// Each of two neighbors' edges is rounded to the nearest 0.01 mm, more than once.
+const touching = 0.03
+
+// The real font isn't known. Hangul is as wide as its size, and other letters are about half that.
+fn label_bounds(label: Mark) -> Bounds {
+  size = label.length("font-size")
+  width = label.text.char_list()
+      .sum(char => if Int(char) >= 0x1100 { 1.0 } else if char == ' ' { 0.3 } else { 0.55 })
+    * size
+  Bounds {
+    top_left: label.position() - Vec2 { x: 0.0, y: size },
+    bottom_right: label.position() + Vec2 { x: width, y: 0.0 },
+  }
+}
+
+fn Page.all_bounds(self) -> List<Bounds> {
+  @squares.map(square => Bounds {
+    top_left: square.corner,
+    bottom_right: square.corner + Vec2 { x: square.side, y: square.side },
+  }) + @labels.map(label_bounds)
+}
+
+// Whether any square or line of text covers part of another.
+pub fn Page.has_overlap(self) -> Bool {
+  all = @all_bounds()
+  for at, bounds in all {
+    for earlier in all[..at] {
+      common = bounds.bottom_right.min(earlier.bottom_right) - bounds.top_left.max(earlier.top_left)
+      if min(common.x, common.y) > touching { return true }
+    }
+  }
+
+  false
+}
+
+// The least distance from a square or a line of text to the page's edge.
+pub fn Page.margin(self) -> F64 {
+  var least = F64.infinity()
+  for bounds in @all_bounds() {
+    gap = bounds.top_left.min(Vec2 { x: @width, y: @height } - bounds.bottom_right)
+    least = min(least, min(gap.x, gap.y))
+  }
+
+  least
+}
