@@ -1,5 +1,6 @@
 // Lays out practice sheets: A4 pages of SVG, in one HTML file that a browser can print.
 import markup
+import unicode
 import unicode/wrapping
 import ./compiler { Block }
 import ./drawing
@@ -12,6 +13,7 @@ const page_width = 210.0
 const page_height = 294.0
 
 const margin = 15.0
+const usable_width = F64(paper.widest_square)
 const usable_height = page_height - 2.0 * margin
 const space_between_exercises = 4.0
 
@@ -59,9 +61,22 @@ fn square_rows(block: Block, sizes: Sizes) -> List<Band> {
 
 fn caption(block: Block) -> List<Band> {
   text = report.legend(block).join(" · ")
-  wrapping.at_spaces(text, F64(paper.widest_square), drawing.text_width).map(line => {
+  wrapping.at_spaces(text, usable_width, drawing.text_width).flat_map(cut_to_fit).map(line => {
     Band { height: drawing.line_height, contents: drawing.label(0.0, drawing.line_height, line) }
   })
+}
+
+// Wrapping leaves a name that's wider than the page on a line of its own.
+fn cut_to_fit(line: Text) -> List<Text> {
+  if line.has(' ') { return [line] }
+  var pieces = List<Text>(), piece = ""
+  for letter in unicode.graphemes(line) {
+    if drawing.text_width(piece + letter) > usable_width { pieces.push(replace(edit piece, "")) }
+    piece.add(letter)
+  }
+
+  pieces.push(piece)
+  pieces
 }
 
 // An exercise stays on one page, unless it's too tall for any.

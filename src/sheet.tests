@@ -111,6 +111,16 @@ test "a long lesson with long captions is laid out in the same way" {
   expect_laid_out(blocks, Sizes { brush: 2, square: each(15, 36, 60, 60.01, 84.5, 90, 90.01, 180) })
 }
 
+test "a rule's name stays on the page, however long it is" {
+  name = each("long-", "긴이름").repeat(60)
+  text = "layout {name} when final none \{ draw initial  draw vowel }"
+    + `letter ㅇ { stroke 0,0 to 9,9 }  letter ㅣ { draw ㅇ }`
+  block = compiler.compile(parser.parse(text), hangul.read_syllables("이")[0])
+  [page] = numbered_pages([block], paper.usual_sizes) else panic("one page")
+  expect page.margin() >= 14.99
+  expect page.labels.map(label => copy label.text).join("").contains(name)
+}
+
 // Cuts the style short, or changes one of its characters.
 test "a damaged style is refused or drawn, and never crashes" (position: u16, new_char: Char?) {
   var chars = studio_text.char_list()
