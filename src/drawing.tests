@@ -1,8 +1,8 @@
 import ./hangul
-import ./paper { Millimeters }
+import ./paper { Millimeters, Spot }
 import ./parser
-import ./samples { Blocks }
-import ./viewer
+import ./samples { Blocks, Sketches, Stretch }
+import ./viewer { Square }
 
 const sample = """
   layout beside when final none \{ across \{ 3: draw initial  1: draw vowel } }
@@ -79,4 +79,112 @@ test "blocks go down the picture, each with its rules beside it, and nothing ove
     expect beside.is_sorted_by(line => line.position().y)
     expect beside.all(line => line.position().x > square.corner.x + square.side)
   }
+}
+
+// A model as it's printed, and the exact routes of its strokes.
+data Model { square: Square, routes: List<List<Stretch>>, brush: F64 }
+
+fn printed(block: Block, sizes: Sizes) -> Model {
+  square = viewer.pages(picture([block], sizes))[0].squares[0]
+  routes = block.strokes.map(stroke => samples.stretches(stroke.trace, square.corner, sizes))
+  Model { square, routes, brush: F64(sizes.brush) }
+}
+
+// The program follows a curve by straight pieces, which stray by less than 1% of the square.
+fn Model.is_on(self, stretch: Stretch, spot: Spot) -> Bool {
+  stretch.distance_to(spot) <= @square.side / 100.0 + 2.0 * samples.rounding
+}
+
+data Arrow { center: Spot, heading: Spot }
+
+// An arrowhead points away from its barbs, and has its notch between them and its tip.
+fn Model.arrows(self) -> List<Arrow> {
+  [heads] = @square.marks_of("arrows", "path") else panic("one path has the arrowheads")
+  expect heads.get("fill") == "white"
+  heads.commands().chunks(5).map(outline => {
+    expect outline.map(step => copy step.letter) == ["M", "L", "L", "L", "Z"]
+    [tip, left, notch, right] =
+      outline.flat_map(step => copy step.points) else panic("four corners")
+    tail = (left + right).scale(0.5)
+    heading = (tip - tail).normalize() else panic("an arrowhead has a length")
+    expect 0.0 < (notch - tail).dot(heading) < (tip - tail).length() / 2.0
+    expect @brush / 2.0
+      < (left - right).length()
+      < (tip - tail).length()
+      <= @brush + 4.0 * samples.rounding
+    Arrow { center: (tip + notch).scale(0.5), heading }
+  })
+}
+
+// `alignment` is the least cosine of the angle between the arrow and the stroke.
+fn Model.follows(self, arrow: Arrow, route: [Stretch], alignment: F64) -> Bool {
+  route.any(
+    stretch => @is_on(stretch, arrow.center)
+      and (stretch.to - stretch.from).normalize_or_zero().dot(arrow.heading) > alignment
+  )
+}
+
+fn Model.expect_arrows(self, alignment: F64) {
+  heads = @arrows()
+  discs = @square.marks_of("numbers", "circle")
+  expect heads.size <= @routes.size
+  for arrow in heads {
+    expect @routes.any(route => @follows(arrow, route, alignment))
+    expect discs.all(disc => (disc.position() - arrow.center).length() > disc.length("r"))
+  }
+
+  // Only a dot, or a stroke that numbers cover, may go without one.
+  room = @brush / 2.0 + @square.side / 50.0
+  for route in @routes {
+    is_clear = route.any(
+      stretch => stretch.along > 0.0
+        and discs.all(disc => (disc.position() - stretch.to).length() > disc.length("r") + room)
+    )
+    if is_clear { expect heads.any(arrow => @follows(arrow, route, alignment)) }
+  }
+
+  // White only shows if it's painted after the ink.
+  expect @square.marks
+    .map(mark => mark.get("class"))
+    .filter(class => class != "")
+    .is_sorted_by(
+      class => ["model", "arrows", "numbers"].find(class) else panic("an unknown layer")
+    )
+}
+
+// With a thinner brush, rounding to 0.01 mm leaves an arrowhead with no shape to test.
+type ArrowSizes = Sizes where it.brush >= 0.5
+
+test "each arrowhead is on a stroke, and points the way that it runs" (
+  sketches: Sketches,
+  sizes: ArrowSizes,
+) {
+  printed(samples.block(sketches), sizes).expect_arrows(alignment: 0.0)
+}
+
+test "an arrowhead points straight along a line, in any direction" {
+  (x, y) = each((5, 0), (10, 0), (10, 5), (10, 8), (5, 10), (2, 10), (0, 5), (0, 0))
+  shown = printed(samples.block([samples.line(5, 5, x, y)]), Sizes { brush: 4, square: 60 })
+  expect shown.arrows().size == 1
+  shown.expect_arrows(alignment: 0.9999)
+}
+
+test "a point that's repeated after a curve doesn't turn the arrowhead" {
+  sketch = samples.Sketch { start: (0, 0), pieces: [:cubic((0, 0), (0, 5), (1, 1)), :line((1, 1))] }
+  shown = printed(samples.block([sketch]), Sizes { brush: 2.35, square: 62.47 })
+  expect shown.arrows().size == 1
+  shown.expect_arrows(alignment: 0.98)
+}
+
+const studio_text: Str = embed "../styles/studio.hoek"
+
+// These have every initial and each of the layouts.
+fn studio_models() -> List<Model> {
+  studio = parser.parse(studio_text)
+  hangul.read_syllables("가깩냐댁떤레멶볘뽈솬쐐읽죠쭘춰퀭튀픔흰")
+    .map(syllable => printed(compiler.compile(studio, syllable), studio.sizes))
+}
+
+test "the studio style's arrowheads follow its curves closely" {
+  for shown in studio_models() { shown.expect_arrows(alignment: 0.98) }
 }

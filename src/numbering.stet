@@ -19,6 +19,9 @@ const pieces_per_curve = 16
 const directions_tried = 12
 const rings_tried = 6
 
+// In millimeters. Two spots that are this close are one point, with no direction between them.
+const rounding_error = 1e-9
+
 // The radius of the disc behind a number.
 pub fn radius(sizes: Sizes) -> F64 { F64(sizes.square) * 0.036 }
 
@@ -104,8 +107,9 @@ fn track_of(trace: Trace, sizes: Sizes) -> Track {
   var stations = List<Station>(), from = start
   for segment in trace.segments {
     for to in corners(from, segment, sizes) {
-      if (to - from).normalize() is some(heading) {
-        count = ((to - from).length() / spacing).ceil().to_int() else panic("a square is finite")
+      length = (to - from).length()
+      if length > rounding_error and (to - from).normalize() is some(heading) {
+        count = (length / spacing).ceil().to_int() else panic("a square is finite")
         for step in 1..=count {
           stations.push(Station { spot: mix(from, to, F64(step) / F64(count)), heading })
         }

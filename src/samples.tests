@@ -13,7 +13,12 @@ pub const rounding = 0.0051
 // Generated millionths would mostly be tiny, so these strokes are on a grid of tenths.
 type Tenths = Int where 0 <= it <= 10
 type Position = (Tenths, Tenths)
-type Piece = line(Position) | quadratic(Position, Position) | cubic(Position, Position, Position)
+
+pub type Piece =
+  | line(Position)
+  | quadratic(Position, Position)
+  | cubic(Position, Position, Position)
+
 type Pieces = List<Piece> where 1 <= it.size <= 3
 
 pub data Sketch { start: Position, pieces: Pieces }
@@ -72,4 +77,43 @@ pub fn commands(trace: Trace, corner: Spot, sizes: Sizes) -> List<Command> {
 
 fn on_paper(millionths: Int, sizes: Sizes) -> F64 {
   F64(sizes.brush) / 2.0 + F64(sizes.square - sizes.brush) * (0.09 + 0.82 * F64(millionths) / 1e6)
+}
+
+// A short straight piece of a stroke, which begins `along` millimeters from the stroke's start.
+pub data Stretch { from: Spot, to: Spot, along: F64 }
+
+pub fn Stretch.distance_to(self, spot: Spot) -> F64 {
+  span = @to - @from
+  progress = if span.length() == 0.0 {
+    0.0
+  } else {
+    (spot - @from).dot(span) / span.length_squared()
+  }
+
+  (@from + span.scale(progress.clamp(0.0, 1.0)) - spot).length()
+}
+
+// Follows a stroke's exact route by Bernstein's polynomials, which the program doesn't use.
+pub fn stretches(trace: Trace, corner: Spot, sizes: Sizes) -> List<Stretch> {
+  route = commands(trace, corner, sizes)
+  var found = List<Stretch>(), from = route[0].points[0], along = 0.0
+  for command in route[1..] {
+    start = from
+    for step in 1..=64 {
+      (t, u) = (F64(step) / 64.0, 1.0 - F64(step) / 64.0)
+      offset = match command.points.map(spot => spot - start) {
+        [end] => end.scale(t)
+        [control, end] => control.scale(2.0 * t * u) + end.scale(t * t)
+        [first, second, end] =>
+          first.scale(3.0 * t * u * u) + second.scale(3.0 * t * t * u) + end.scale(t * t * t)
+        else => panic("a command has one to three points")
+      }
+
+      found.push(Stretch { from, to: start + offset, along })
+      along += (start + offset - from).length()
+      from = start + offset
+    }
+  }
+
+  found
 }
