@@ -2,7 +2,7 @@ import ./hangul
 import ./paper { Millimeters, Spot }
 import ./parser
 import ./samples { Blocks, Sketches, Stretch }
-import ./viewer { Square }
+import ./viewer { Command, Square }
 
 const sample = """
   layout beside when final none \{ across \{ 3: draw initial  1: draw vowel } }
@@ -68,7 +68,7 @@ test "blocks go down the picture, each with its rules beside it, and nothing ove
   sketches: Blocks,
   sizes: Sizes,
 ) {
-  blocks = sketches.map(samples.block)
+  blocks = sketches.map(strokes => samples.block(strokes))
   [page] = viewer.pages(picture(blocks, sizes)) else panic("one picture")
   expect page.squares.size == blocks.size
   expect not page.has_overlap() and page.margin() >= 3.9
@@ -176,6 +176,77 @@ test "a point that's repeated after a curve doesn't turn the arrowhead" {
   shown.expect_arrows(alignment: 0.98)
 }
 
+fn leads(pointer: [Command], number: Spot, route: [Stretch]) -> Bool {
+  pointer[0].points[0] == number
+    and (pointer[1].points[0] - route[0].from).max_abs_component() <= samples.rounding
+}
+
+fn Model.is_on_first_half(self, route: [Stretch], spot: Spot) -> Bool {
+  length = route.sum(stretch => (stretch.to - stretch.from).length())
+  route.any(
+    stretch => stretch.along <= length / 2.0 + @square.side / 100.0 and @is_on(stretch, spot)
+  )
+}
+
+fn Model.expect_numbers(self) {
+  discs = @square.marks_of("numbers", "circle")
+  digits = @square.marks_of("numbers", "text")
+  pointers = @square.marks_of("numbers", "path").map(pointer => pointer.commands())
+  expect discs.size == @routes.size and digits.size == @routes.size
+  expect pointers.all(pointer => pointer.map(step => copy step.letter) == ["M", "L"])
+  for at, route in @routes {
+    center = discs[at].position()
+    expect digits[at].text == "{at + 1}" and digits[at].get("text-anchor") == "middle"
+    expect digits[at].get("fill") != discs[at].get("fill")
+    expect (digits[at].position() - center).length()
+      <= discs[at].length("r") + 2.0 * samples.rounding
+
+    expect @is_on_first_half(route, center)
+      or pointers.any(pointer => leads(pointer, center, route))
+
+    inside = center - @square.corner
+    reach = discs[at].length("r") - 3.0 * samples.rounding
+    expect reach <= min(inside.x, inside.y) and max(inside.x, inside.y) <= @square.side - reach
+  }
+
+  for pointer in pointers {
+    expect List
+      .filled_by(discs.size, at => leads(pointer, discs[at].position(), @routes[at]))
+      .has(true)
+  }
+}
+
+fn Model.has_overlapping_numbers(self) -> Bool {
+  discs = @square.marks_of("numbers", "circle")
+  for at, disc in discs {
+    least = 2.0 * disc.length("r") - 5.0 * samples.rounding
+    if discs[..at].any(other => (other.position() - disc.position()).length() < least) {
+      return true
+    }
+  }
+
+  false
+}
+
+// Eight numbers always have room, even around a corner of the block.
+test "each number is on its own stroke or points to it, and none overlaps" (
+  sketches: Sketches,
+  sizes: Sizes,
+) {
+  shown = printed(samples.block(sketches), sizes)
+  shown.expect_numbers()
+  expect not shown.has_overlapping_numbers()
+}
+
+test "crowded numbers point to their own strokes, and none is left out" {
+  corners = [samples.line(0, 0, 0, 0), samples.line(7, 3, 7, 4), samples.line(10, 10, 9, 10)]
+  (count, must_overlap) = each((24, false), (150, true))
+  shown = printed(samples.block(List.filled_by(count, at => corners[at % 3])), paper.usual_sizes)
+  shown.expect_numbers()
+  expect shown.square.marks_of("numbers", "path").size >= count - 6
+  expect shown.has_overlapping_numbers() == must_overlap
+}
+
 const studio_text: Str = embed "../styles/studio.hoek"
 
 // These have every initial and each of the layouts.
@@ -185,6 +256,9 @@ fn studio_models() -> List<Model> {
     .map(syllable => printed(compiler.compile(studio, syllable), studio.sizes))
 }
 
-test "the studio style's arrowheads follow its curves closely" {
-  for shown in studio_models() { shown.expect_arrows(alignment: 0.98) }
+test "the studio style's numbers and arrowheads follow its strokes" {
+  for shown in studio_models() {
+    shown.expect_numbers()
+    shown.expect_arrows(alignment: 0.98)
+  }
 }

@@ -39,7 +39,7 @@ fn expect_ink(square: Square, class: Str, block: Block, sizes: Sizes) {
 }
 
 test "a picture has each block's strokes, with the chosen brush" (drawn: Blocks, sizes: Sizes) {
-  blocks = drawn.map(samples.block)
+  blocks = drawn.map(sketches => samples.block(sketches))
   [page] = viewer.pages(drawing.picture(blocks, sizes)) else panic("one picture")
   expect page.squares.size == blocks.size
   for at, square in page.squares { expect_ink(square, "model", blocks[at], sizes) }
@@ -63,7 +63,7 @@ test "a sheet has each block's strokes to copy and to trace, with the chosen bru
   drawn: Blocks,
   sizes: SheetSizes,
 ) {
-  expect_sheet_ink(drawn.map(samples.block), sizes)
+  expect_sheet_ink(drawn.map(sketches => samples.block(sketches)), sizes)
 }
 
 test "a sheet keeps its brush in the smallest and the largest squares" {

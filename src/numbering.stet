@@ -13,7 +13,7 @@ pub data Annotation {
 }
 
 // A stroke on paper, as closely spaced stations from its start to its end. A dot has none.
-type Track { start: Spot, stations: List<Station> }
+type Track { start: Spot, stations: List<Station>, length: F64 }
 
 const pieces_per_curve = 16
 const directions_tried = 12
@@ -28,6 +28,11 @@ pub fn radius(sizes: Sizes) -> F64 { F64(sizes.square) * 0.036 }
 // Returns one annotation for each stroke, in the same order.
 pub fn annotate(traces: [Trace], sizes: Sizes) -> List<Annotation> {
   claim result.size == traces.size
+
+  // A pointer leads to where its own stroke starts.
+  claim every at in 0..traces.size {
+    if result[at].pointer_to is some(spot) { identical(spot, sizes.spot(traces[at].start)) }
+  }
 
   tracks = traces.map(trace => track_of(trace, sizes))
   var annotations = List<Annotation>()
@@ -45,9 +50,10 @@ pub fn annotate(traces: [Trace], sizes: Sizes) -> List<Annotation> {
 // A number goes on the first half of its stroke, as early as it can. It avoids other strokes, since
 // a number at a junction could belong to either.
 fn place_number(tracks: [Track], at: Size, placed: [Annotation], sizes: Sizes) -> Annotation {
+  claim if result.pointer_to is some(spot) { identical(spot, tracks[at].start) }
+
   track = tracks[at]
-  first_half = track.stations.first_items(track.stations.size / 2).map(station => station.spot)
-  free = ([track.start] + first_half).filter(spot => is_free(spot, placed, 2.05 * radius(sizes)))
+  free = track.first_half().filter(spot => is_free(spot, placed, 2.05 * radius(sizes)))
   if clearest(free, tracks, at, sizes) is some(best) {
     return Annotation { number_at: free[best], pointer_to: none, arrow: none }
   }
@@ -55,6 +61,18 @@ fn place_number(tracks: [Track], at: Size, placed: [Annotation], sizes: Sizes) -
   // If the whole neighborhood is full, a number that overlaps another is better than a missing one.
   beside = free_spot_near(track.start, placed, sizes) else track.start
   Annotation { number_at: beside, pointer_to: track.start, arrow: none }
+}
+
+// This goes by length, since stations are closer together on a tight curve than on a line.
+fn Track.first_half(self) -> List<Spot> {
+  var spots: List<Spot> = [@start], left = @length / 2.0 + rounding_error
+  for station in @stations {
+    left -= (station.spot - spots[spots.size - 1]).length()
+    if left < 0.0 { break }
+    spots.push(station.spot)
+  }
+
+  spots
 }
 
 fn free_spot_near(center: Spot, placed: [Annotation], sizes: Sizes) -> Spot? {
@@ -102,9 +120,11 @@ fn clearance(spot: Spot, tracks: [Track], own: Size) -> F64 {
 }
 
 fn track_of(trace: Trace, sizes: Sizes) -> Track {
+  claim identical(result.start, sizes.spot(trace.start))
+
   start = sizes.spot(trace.start)
   spacing = radius(sizes) / 3.0
-  var stations = List<Station>(), from = start
+  var stations = List<Station>(), from = start, total_length = 0.0
   for segment in trace.segments {
     for to in corners(from, segment, sizes) {
       length = (to - from).length()
@@ -115,11 +135,12 @@ fn track_of(trace: Trace, sizes: Sizes) -> Track {
         }
       }
 
+      total_length += length
       from = to
     }
   }
 
-  Track { start, stations }
+  Track { start, stations, length: total_length }
 }
 
 // Returns the ends of straight pieces that follow a segment.

@@ -43,6 +43,14 @@ test "strokes that begin at one corner have their numbers along their own sides"
   expect across.number_at.y == 10.0 and 13.0 < across.number_at.x < 20.0
 }
 
+// The hook is short, but as a curve it has more stations than the line before it.
+test "a number stays on the first half of a stroke that ends in a hook" {
+  var hooked = line(0, 0, 10, 0)
+  hooked.segments.push(:quadratic(Point { x: 110_000, y: 0 }, Point { x: 110_000, y: 20_000 }))
+  [_, second] = annotate([line(0, 0, 0, 100), hooked], large) else panic("two strokes")
+  expect second.pointer_to is some(start) and is_at(start, 10.0, 10.0)
+}
+
 test "dots in one place have no arrows, and their numbers point to them" {
   found = annotate(List.filled(5, line(0, 0, 0, 0)), large)
   expect are_apart(found, large) and found.all(annotation => annotation.arrow is none)

@@ -30,7 +30,7 @@ pub type SheetSizes = Sizes where it.square >= 10
 
 fn point(position: Position) -> Point { Point { x: position.0 * 100_000, y: position.1 * 100_000 } }
 
-pub fn block(sketches: Sketches) -> Block {
+pub fn block(sketches: [Sketch]) -> Block {
   strokes = List.filled_by(sketches.size, at => {
     segments: List<geometry.Segment> = sketches[at].pieces.map(piece => match piece {
       :line(end) => :line(point(end))

@@ -101,7 +101,7 @@ test "each exercise is followed by its rules, within the margins, and nothing ov
   sketches: Blocks,
   sizes: SheetSizes,
 ) {
-  expect_laid_out(sketches.map(samples.block), sizes)
+  expect_laid_out(sketches.map(strokes => samples.block(strokes)), sizes)
 }
 
 test "a long lesson with long captions is laid out in the same way" {
