@@ -247,6 +247,25 @@ test "crowded numbers point to their own strokes, and none is left out" {
   expect shown.has_overlapping_numbers() == must_overlap
 }
 
+test "numbers, pointers and rule names can be seen on white paper" {
+  dots = samples.block(List.filled(12, samples.line(5, 5, 5, 5)))
+  [page] = viewer.pages(picture([dots], paper.usual_sizes)) else panic("one picture")
+  expect page.background == "white" and page.labels.size == 13
+  expect page.labels.all(line => line.get("fill") == "#555" and line.length("font-size") >= 2.5)
+
+  // Each number fills most of its disc.
+  square = page.squares[0]
+  discs = square.marks_of("numbers", "circle")
+  expect discs.all(disc => disc.get("fill") == "#d22" and disc.length("r") >= 1.25)
+  for at, digits in square.marks_of("numbers", "text") {
+    expect 1.2 < digits.length("font-size") / discs[at].length("r") < 1.7
+  }
+
+  pointers = square.marks_of("numbers", "path")
+  expect pointers.size == 11
+  expect pointers.all(line => line.get("stroke") == "#d22" and line.length("stroke-width") >= 0.2)
+}
+
 const studio_text: Str = embed "../styles/studio.hoek"
 
 // These have every initial and each of the layouts.

@@ -11,7 +11,13 @@ pub data Mark { tag: Text, origin: Spot, attributes: Map<Text, Text>, text: Text
 // A practice square, with the marks inside it in the order that they're painted.
 pub data Square { corner: Spot, side: F64, marks: List<Mark> = [] }
 
-pub data Page { width: F64, height: F64, squares: List<Square> = [], labels: List<Mark> = [] }
+pub data Page {
+  width: F64,
+  height: F64,
+  background: Text = "",
+  squares: List<Square> = [],
+  labels: List<Mark> = [],
+}
 
 // One step of a path, such as `Q` with its two points.
 pub data Command { letter: Text, points: List<Spot> }
@@ -102,6 +108,8 @@ fn paint(edit found: List<Page>, mark: Mark) {
     if not (page.squares.is_empty() and page.labels.is_empty()) {
       panic("the background is on top")
     }
+
+    page.background = mark.get("fill")
   } else if mark.tag == "rect" {
     if mark.get("width") != mark.get("height") { panic("a square isn't square") }
     page.squares.push(Square { corner: mark.origin, side: mark.length("width") })
