@@ -52,6 +52,23 @@ test "every syllable that can't be drawn is reported, and none is printed" with 
   })
 }
 
+test "every rule in a tie is named, by check too, but not one that they beat" with scenarios {
+  extra = `letter ㄱ third when vowel ㅓ ㅜ { draw stem }  letter ㄱ fourth when vowel ㅓ ㅡ { draw stem }`
+  tied = """
+    these rules for ㄱ tie
+        ㄱ slanted (line 4)
+        ㄱ narrow (line 5)
+        ㄱ third (line 9)
+        ㄱ fourth (line 9)
+      Narrow
+    """
+  with_tool(() => {
+    write_file("tied", small_style + "\n" + extra)
+    expect run_command("explain tied 거").stderr.starts_with("can't draw 거: {tied}")
+    expect run_command("check tied").stdout.contains(tied)
+  })
+}
+
 test "a tie between layouts names them" with scenarios {
   stderr = """
     can't draw 가: these layouts tie

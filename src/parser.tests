@@ -97,6 +97,43 @@ test "a condition tests a shape's neighbors and its own place" {
   expect where_met("final soft and final not ㅁ") == "놀:ivf"
 }
 
+// The numbers pick letters that can stand in the place, and may repeat them.
+type Picks = List<u8> where 1 <= it.size <= 60
+
+test "a clause holds for just the letters that it lists, or just the others" (
+  place: Place,
+  picks: Picks,
+  is_negated: Bool,
+  is_grouped: Bool,
+) {
+  alphabet = place.letters()
+  listed = picks.map(pick => alphabet[Int(pick) % alphabet.size])
+  letters = listed.map(letter => "{letter}").join(" ")
+  clause = "{place.name} {if is_negated { "not" } else { "" }} {if is_grouped { "some" } else { letters[..] }}"
+  text = "group some \{ {letters} }  part a when {clause} \{}"
+  if is_negated and place != :final and alphabet.all(letter => listed.has(letter)) {
+    expect mistake(text).ends_with("no syllable meets this condition")
+    return
+  }
+
+  condition = parse(text).variants_of("a")[0].condition
+  open = hangul.Syllable { initial: 'ㄱ', vowel: 'ㅏ', final: none }
+  for letter in alphabet {
+    syllable = match place {
+      :initial => hangul.Syllable { ..open, initial: letter }
+      :vowel => hangul.Syllable { ..open, vowel: letter }
+      :final => hangul.Syllable { ..open, final: letter }
+    }
+
+    expect condition.matches(variants.Context { syllable, place })
+      == (listed.has(letter) != is_negated)
+  }
+
+  if place == :final {
+    expect condition.matches(variants.Context { syllable: open, place: :vowel }) == is_negated
+  }
+}
+
 test "a mistake in a condition is reported where it is" {
   (text, expected) = each(
     (`part a when {}`, "1:13: expected `initial`, `vowel`, `final` or `as`"),
@@ -128,6 +165,16 @@ test "a box is shared out in proportion, and strips can nest" {
     == [:shape("ㄱ", frame(25, 25, 50, 50))]
   expect steps_of(`down { 1: stroke 0,0 to 100,0  3: stroke 0,0 to 0,100 }`)
     == steps_of("stroke 0,0 to 100,0  stroke 0,25 to 0,100")
+}
+
+test "a long list of steps keeps its order" {
+  (opening, share) = each(("", ""), ("across", "1: "), ("down", "2.5: "))
+  names = List.filled_by(100, at => "p{at}")
+  list = names.map(name => "{share}draw {name}").join("  ")
+  parts = names.map(name => "part {name} \{}").join("\n")
+  steps = parse("part all \{ {opening} \{ {list} } } {parts}").variants_of("all")[0].steps
+  expect steps.filter_map(step => if step is :shape(name, _) { some(copy name) } else { none })
+    == names
 }
 
 test "shares have to be positive and add up" {
