@@ -18,7 +18,7 @@
 - If any syllable can't be drawn, no output is written, and an existing file is kept. `--out` never overwrites the style.
 - A part or a letter that's drawn by another has to be defined, and no shape may be drawn inside itself, even by variants that never meet.
 - A condition always looks at the syllable's own letters. Inside ㄲ, the initial is ㄲ and not ㄱ.
-- A condition that no syllable can meet is a mistake, and so are two rules with the same name.
+- A condition that no syllable can meet is a mistake, and so are two layouts with the same name, or two variants of one letter or part. A layout may have a part's name, since it's always shown as a layout.
 - Letters are written in the order that their layout lists them.
 - A part's variant may draw nothing, but a letter's has to have a step.
 - Points, including a curve's `via` points, lie from 0 to 100, with up to four decimal places. A box can't be empty or mirrored. Millimeters have up to two places.
