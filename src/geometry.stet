@@ -107,7 +107,11 @@ proof fn nesting_along_axis(
   prove start * whole * (whole - fraction)
     <= length * near * (whole - fraction)
     <= (start + 1) * whole * (whole - fraction)
+
+  // The far edge is rounded like the near one, and the two errors together are at most a millionth.
   prove end * whole * fraction <= length * far * fraction <= (end + 1) * whole * fraction
+
+  // Placing the point between them rounds once more.
   prove merged * whole * whole <= exact < (merged + 2) * whole * whole
 }
 

@@ -37,12 +37,6 @@ fn paths(all: [Stroke], shade: Shade, sizes: Sizes) -> Html {
     == range_list(0, all.size).flat_map(at => path(all[at], at + 1, shade, sizes).text().bytes)
 
   elements = List.filled_by(all.size, at => path(all[at], at + 1, shade, sizes))
-  proof flat_map_same(
-    elements,
-    element => element.text().bytes,
-    range_list(0, all.size),
-    at => path(all[at], at + 1, shade, sizes).text().bytes,
-  )
   "{elements}"
 }
 
