@@ -128,6 +128,22 @@ test "an unused rule is only a note" with scenarios {
   })
 }
 
+test "a letter whose parts all draw nothing is reported, and not left off the sheet"
+    with scenarios {
+  message = "can't draw 안: ㄴ (line 71) draws nothing\n"
+  with_tool(() => {
+    write_file(
+      "bare",
+      studio_text + `part foot bare when as final and initial ㅇ and vowel ㅏ and final ㄴ {}`,
+    )
+    expect run_command("sheet bare 아 안") == CommandResult { exit_code: 1, stderr: message }
+    expect run_command("check bare") == CommandResult {
+      exit_code: 1,
+      stdout: message + "11,171 of 11,172 syllables can be drawn.\n",
+    }
+  })
+}
+
 test "draw prints or saves a picture, at the sizes that are asked for" with scenarios {
   with_tool(() => {
     printed = run_command("draw small 가 --square 90").stdout
