@@ -59,6 +59,15 @@ pub fn compile(style: Style, syllable: Syllable) -> Block {
       }
   }
 
+  // None of the syllable's letters is missing from the block.
+  claim if succeeds {
+    every place: Place {
+      if syllable.letter(place) is not none {
+        any stroke in result.strokes { stroke.place == place }
+      }
+    }
+  }
+
   layout = style.layouts[winner(style.layouts, :layout, layout_context(syllable))]
   var strokes = List<Stroke>()
   for at, slot in layout.steps {
