@@ -20,7 +20,7 @@
 - A condition always looks at the syllable's own letters. Inside ㄲ, the initial is ㄲ and not ㄱ.
 - A condition that no syllable can meet is a mistake, and so are two layouts with the same name, or two variants of one letter or part. A layout may have a part's name, since it's always shown as a layout.
 - Letters are written in the order that their layout lists them.
-- A part's variant may draw nothing, but a letter's has to have a step.
+- A part's variant may draw nothing, but a letter has to have a stroke, even inside another letter. A syllable in which one has none is refused.
 - Points, including a curve's `via` points, lie from 0 to 100, with up to four decimal places. A box can't be empty or mirrored. Millimeters have up to two places.
 - A square is at most 180 mm, to fit A4, and the brush is narrower than the square.
 - Boxes, and parts within parts, each nest up to 1,000 deep. Deeper ones are refused so that they can't overflow the stack.

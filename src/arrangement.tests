@@ -155,10 +155,24 @@ test "nested boxes and parts put strokes where a plain model does" (
     2.0 / 3.0,
   )
   vowel_box = row.part(3.0 / 7.0, 0.0, 4.0 / 7.0, 1.0).part(0.1, 0.2, 0.5, 0.8)
-  wanted = expected(letter, row.part(0.0, 0.0, 3.0 / 7.0, 1.0), "ㄱ", shapes)
-    + expected(:draw, vowel_box, "ㅣ", shapes)
+  initial = expected(letter, row.part(0.0, 0.0, 3.0 / 7.0, 1.0), "ㄱ", shapes)
+  vowel = expected(:draw, vowel_box, "ㅣ", shapes)
+  blank_letter: Str? = if initial.is_empty() {
+    "ㄱ"
+  } else if vowel.is_empty() {
+    "ㅣ"
+  } else {
+    none
+  }
 
-  strokes = compiler.compile(parser.parse(text), hangul.read_syllables("기")[0]).strokes
+  block = compiler.compile(parser.parse(text), hangul.read_syllables("기")[0]) catch problem {
+    expect problem is :blank(source) and blank_letter == source.name[..]
+    return
+  }
+
+  expect blank_letter is none
+  wanted = initial + vowel
+  strokes = block.strokes
   expect strokes.map(stroke => stroke.sources.map(source => source.name).join("/"))
     == wanted.map(stroke => stroke.trail)
   for at, stroke in wanted {

@@ -16,7 +16,10 @@ pub data Block { syllable: Syllable, layout: Source, strokes: List<Stroke> }
 // What a rule is needed for.
 pub type Subject = layout | shape(Text)
 
-pub type Problem = no_rule(Subject) | tie(Subject, List<Source>)
+pub type Problem =
+  | no_rule(Subject)
+  | tie(Subject, List<Source>)
+  | blank(Source)  // a letter's rule, whose parts all draw nothing here
 
 // A layout has no place of its own, and its condition can't test one, so any place that every
 // syllable has would do.
@@ -36,17 +39,19 @@ pub fn compile(style: Style, syllable: Syllable) -> Block {
     }
   }
 
-  // It fails just when the layout, or a shape at any depth, has no single most specific rule.
+  // It fails just when the layout, or a shape at any depth, has no single most specific rule, or
+  // when a letter would have no strokes.
   claim succeeds
     == (variants.choose(style.layouts, layout_context(syllable)) is :winner(at)
       and every slot in style.layouts[at].steps { is_slot_settled(style, syllable, slot) })
 
   // The problem that it reports is one that this syllable really has.
   claim if fails Problem(problem) {
-    is_problem_with(problem, style.layouts, :layout, layout_context(syllable)) or any place: Place {
-      syllable.letter(place) is not none
-        and is_shape_problem(problem, style, Context { syllable, place })
-    }
+    is_problem_with(problem, style.layouts, :layout, layout_context(syllable))
+      or (variants.choose(style.layouts, layout_context(syllable)) is :winner(at)
+        and any slot in style.layouts[at].steps {
+          slot_has_problem(problem, style, syllable, slot)
+        })
   }
 
   // No stroke strays from the box that the layout gave its letter.
@@ -74,6 +79,10 @@ pub fn compile(style: Style, syllable: Syllable) -> Block {
     invariant strokes == layout.steps[..at].flat_map(done => slot_strokes(style, syllable, done))
 
     invariant every done in layout.steps[..at] { is_slot_settled(style, syllable, done) }
+    invariant every done in layout.steps[..at] {
+      any stroke in strokes { stroke.place == done.place }
+    }
+
     invariant every stroke in strokes {
       any done in layout.steps {
         done.place == stroke.place and stroke.trace.is_inside(done.frame)
@@ -81,8 +90,20 @@ pub fn compile(style: Style, syllable: Syllable) -> Block {
     }
 
     letter = syllable.letter(slot.place) else panic("a layout draws only letters that are there")
-    inner = expand(style, "{letter}", Context { syllable, place: slot.place }, max_nesting)
+    inner = expand(
+      style,
+      "{letter}",
+      is_letter: true,
+      Context { syllable, place: slot.place },
+      max_nesting,
+    )
+    spec first = strokes.size
     strokes.append(inner.map(stroke => stroke.placed(slot.frame)))
+    prove strokes[first].place == slot.place
+  }
+
+  prove every place: Place {
+    if syllable.letter(place) is not none { layout.steps.count(slot => slot.place == place) == 1 }
   }
 
   Block { syllable, layout: layout.source, strokes }
@@ -111,15 +132,24 @@ fn winner<T>(rules: [Rule<T>], subject: Subject, context: Context) -> Size {
 }
 
 // Returns a shape's strokes, measured within its own box. The parser has limited how deep parts go.
-fn expand(style: Style, name: Str, context: Context, levels: Size) -> List<Stroke> {
+fn expand(
+  style: Style,
+  name: Str,
+  is_letter: Bool,
+  context: Context,
+  levels: Size,
+) -> List<Stroke> {
   require levels > 0
   claim if succeeds { result == shape_strokes(style, name, context, levels) }
   claim if succeeds {
     every stroke in result { stroke.place == context.place }
   }
 
-  claim succeeds == is_settled(style, name, context, levels)
-  claim if fails Problem(problem) { is_shape_problem(problem, style, context) }
+  claim if succeeds and is_letter { not result.is_empty() }
+  claim succeeds == is_settled(style, name, is_letter, context, levels)
+  claim if fails Problem(problem) {
+    has_problem(problem, style, name, is_letter, context, levels)
+  }
 
   rules = style.variants_of(name)
   rule = rules[winner(rules, :shape(name), context)]
@@ -130,21 +160,26 @@ fn expand(style: Style, name: Str, context: Context, levels: Size) -> List<Strok
 
     invariant every stroke in strokes { stroke.place == context.place }
     invariant every done in rule.steps[..at] {
-      if done is :shape(inner, _) { is_settled(style, inner, context, levels - 1) }
+      if done is :shape(inner, _) {
+        is_settled(style, inner, names_letter(inner), context, levels - 1)
+      }
     }
 
     match step {
       :stroke(trace) => strokes.push(Stroke { trace, place: context.place, sources: [] })
       :shape(inner, frame) => {
-        strokes.append(
-          expand(style, inner, context, levels - 1).map(stroke => stroke.placed(frame))
-        )
+        drawn = expand(style, inner, names_letter(inner), context, levels - 1)
+        strokes.append(drawn.map(stroke => stroke.placed(frame)))
       }
     }
   }
 
+  // A part may draw nothing, but without one of its letters the block would be another syllable.
+  if is_letter and strokes.is_empty() { fail Problem.blank(rule.source) }
   strokes.map(stroke => stroke.credited_to(rule.source))
 }
+
+pub fn names_letter(name: Str) -> Bool { hangul.as_letter(name) is not none }
 
 fn Stroke.placed(self, frame: Frame) -> Stroke {
   claim result.trace == @trace.placed(frame) and result.trace.is_inside(frame)
@@ -190,16 +225,25 @@ spec fn step_strokes(style: Style, step: Step, context: Context, levels: Int) ->
 
 spec fn is_slot_settled(style: Style, syllable: Syllable, slot: Slot) -> Bool {
   syllable.letter(slot.place) is some(letter)
-    and is_settled(style, "{letter}", Context { syllable, place: slot.place }, max_nesting)
+    and is_settled(style, "{letter}", true, Context { syllable, place: slot.place }, max_nesting)
 }
 
-// Whether a shape, and all that it draws, has a winning rule.
-spec fn is_settled(style: Style, name: Str, context: Context, levels: Int) -> Bool {
+// Whether a shape, and all that it draws, has a winning rule, and each letter has a stroke.
+spec fn is_settled(
+  style: Style,
+  name: Str,
+  is_letter: Bool,
+  context: Context,
+  levels: Int,
+) -> Bool {
   decreases levels
 
   rules = style.variants_of(name)
+  if is_letter and shape_strokes(style, name, context, levels).is_empty() { return false }
   levels > 0 and variants.choose(rules, context) is :winner(at) and every step in rules[at].steps {
-    if step is :shape(inner, _) { is_settled(style, inner, context, levels - 1) }
+    if step is :shape(inner, _) {
+      is_settled(style, inner, names_letter(inner), context, levels - 1)
+    }
   }
 }
 
@@ -218,13 +262,41 @@ spec fn is_problem_with<T>(
       and every at in 0..tied.size {
         tied[at] < rules.size and sources[at] == rules[tied[at]].source
       }
+    :blank(_) => false
   }
 }
 
-spec fn is_shape_problem(problem: Problem, style: Style, context: Context) -> Bool {
-  subject = match problem {
-    :no_rule(named) | :tie(named, _) => named
-  }
+spec fn slot_has_problem(problem: Problem, style: Style, syllable: Syllable, slot: Slot) -> Bool {
+  syllable.letter(slot.place) is some(letter)
+    and has_problem(
+      problem,
+      style,
+      "{letter}",
+      true,
+      Context { syllable, place: slot.place },
+      max_nesting,
+    )
+}
 
-  subject is :shape(name) and is_problem_with(problem, style.variants_of(name), subject, context)
+// Whether `problem` is true of this shape, or of one that its winning rule leads to.
+spec fn has_problem(
+  problem: Problem,
+  style: Style,
+  name: Str,
+  is_letter: Bool,
+  context: Context,
+  levels: Int,
+) -> Bool {
+  decreases levels
+
+  if levels <= 0 { return false }
+  rules = style.variants_of(name)
+  :winner(at) = variants.choose(rules, context)
+    else return is_problem_with(problem, rules, :shape(name), context)
+  is_blank = is_letter and shape_strokes(style, name, context, levels).is_empty()
+  (is_blank and problem is :blank(source) and source == rules[at].source)
+    or any step in rules[at].steps {
+      step is :shape(inner, _)
+        and has_problem(problem, style, inner, names_letter(inner), context, levels - 1)
+    }
 }

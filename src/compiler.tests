@@ -199,6 +199,7 @@ test "variants are chosen as a plain model chooses them" (drawn: Variants) {
       match problem {
         :tie(_, tied) => expect unsettled == tied.map(source => source.name)
         :no_rule(_) => expect unsettled?.size == 0
+        :blank(_) => panic("every variant here has a stroke")
       }
 
       continue

@@ -23,7 +23,12 @@ pub fn Place.letters(self) -> [Char] {
   }
 }
 
-pub fn is_letter(letter: Char) -> Bool { Place.all.any(place => place.letters().has(letter)) }
+fn is_letter(letter: Char) -> Bool { Place.all.any(place => place.letters().has(letter)) }
+
+pub fn as_letter(word: Str) -> Char? {
+  [letter] = word.char_list() else return none
+  if is_letter(letter) { letter } else { none }
+}
 
 pub fn Syllable.letter(self, place: Place) -> Char? {
   // The compiler's claims call this too, so they can't catch a slip in it.

@@ -6,7 +6,7 @@ import scan
 import unicode
 import ./arrangement { Arrangement, Share, Weight }
 import ./geometry { Frame, Point, Segment, Trace }
-import ./hangul { Place }
+import ./hangul { Place, as_letter }
 import ./paper { Millimeters, Sizes }
 import ./style { Slot, Step, Style }
 import ./variants { Condition, Rule, Source }
@@ -161,11 +161,6 @@ fn Parser.new_name(edit self, kind: Str) -> Text {
   }
 
   name
-}
-
-fn as_letter(word: Str) -> Char? {
-  [letter] = word.char_list() else return none
-  if hangul.is_letter(letter) { letter } else { none }
 }
 
 fn is_word_char(char: Char) -> Bool {

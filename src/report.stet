@@ -53,6 +53,7 @@ fn describe(problem: Problem) -> Text {
   match problem {
     :no_rule(:layout) => "no layout applies"
     :no_rule(:shape(name)) => "no rule for {name} applies"
+    :blank(source) => "{cite(source)} draws nothing"
     :tie(subject, sources) => {
       rules: Text = if subject is :shape(name) { "rules for {name}" } else { "layouts" }
       var text = "these {rules} tie"

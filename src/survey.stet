@@ -23,7 +23,8 @@ pub fn survey(style: Style) -> Survey {
     _ = search.candidates(style.layouts, :layout, compiler.layout_context(syllable))
     for place in Place.all {
       if syllable.letter(place) is some(letter) {
-        search.visit(style, letter, Context { syllable, place })
+        var visited = Map<Text, Bool>()
+        _ = search.visit(style, "{letter}", Context { syllable, place }, edit visited)
       }
     }
   }
@@ -38,17 +39,33 @@ pub fn survey(style: Style) -> Survey {
   }
 }
 
-fn Search.visit(edit self, style: Style, letter: Char, context: Context) {
-  var waiting: List<Text> = ["{letter}"]
-  var seen = Set.of(waiting)
-  while waiting.pop() is some(name) {
-    rules = style.variants_of(name)
-    for at in @candidates(rules, :shape(name), context) {
-      for step in rules[at].steps {
-        if step is :shape(inner, _) and seen.add(inner) { waiting.push(inner) }
-      }
+// Records the problems of a shape and of all that it draws. Returns whether it's a part that draws
+// nothing, and has no problem. `visited` has that answer for the shapes that are done.
+fn Search.visit(
+  edit self,
+  style: Style,
+  name: Str,
+  context: Context,
+  edit visited: Map<Text, Bool>,
+) -> Bool {
+  if visited.get(name) is some(is_blank) { return is_blank }
+  rules = style.variants_of(name)
+  found = @candidates(rules, :shape(name), context)
+  var is_blank = found.size == 1
+  for at in found {
+    for step in rules[at].steps {
+      is_blank_step = step is :shape(inner, _) and @visit(style, inner, context, edit visited)
+      is_blank = is_blank and is_blank_step
     }
   }
+
+  if is_blank and compiler.names_letter(name) {
+    @record(:blank(rules[found[0]].source), context.syllable)
+    is_blank = false
+  }
+
+  visited[name] = is_blank
+  is_blank
 }
 
 // Returns the positions of the rules that win or tie, and records what it finds.

@@ -69,6 +69,29 @@ test "the survey and the compiler agree on which syllables can be drawn" {
   expect found.drawable_count == drawn and 9000 < drawn < 11_000
 }
 
+test "check and the compiler both refuse a blank letter, even inside another letter" {
+  style = plain_style(
+    "ㄱㄲㄺㅋ",
+    """
+      letter ㄱ \{ draw hook  draw hook }
+      letter ㄲ \{ draw ㄱ  draw ㄱ }
+      letter ㄺ \{ draw ㄹ  draw ㄱ }
+      letter ㅋ \{ draw hook  stroke 0,0 to 9,9 }
+      part hook \{ stroke 0,0 to 9,9 }
+      part hook bare when as final \{ draw nothing }
+      part nothing \{}
+      """,
+  )
+  blank = Problem.blank(Source { name: "ㄱ", line: 1 })
+  blocked = hangul.all_syllables().filter(syllable => syllable.final is some('ㄱ' | 'ㄲ' | 'ㄺ'))
+  expect survey(style).problems == Map.of_pairs([(blank, blocked)])
+  for syllable in hangul.read_syllables("각갂닭") {
+    expect compiler.compile(style, syllable) fails Problem.blank(Source { name: "ㄱ", line: 1 })
+  }
+
+  expect compiler.compile(style, hangul.read_syllables("엌")[0]).strokes.size == 3
+}
+
 const studio_text: Str = embed "../styles/studio.hoek"
 
 test "the studio style has no ties, gaps or unused rules" {

@@ -44,3 +44,5 @@ awk 'BEGIN {
 }' > deep.hoek
 "$PROGRAM" sheet deep.hoek 이 -o drawn
 expect_count drawn '<circle' 2
+"$PROGRAM" check deep.hoek > checked || [ $? = 1 ]
+expect_count checked '1 of 11,172' 1
