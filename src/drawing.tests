@@ -176,6 +176,14 @@ test "a point that's repeated after a curve doesn't turn the arrowhead" {
   shown.expect_arrows(alignment: 0.98)
 }
 
+// A brush often ends a stroke by going a little way back over it (회봉).
+test "a stroke that runs down and turns back at its end has an arrowhead that points down" {
+  ending: samples.Piece = each(:line((5, 9)), :quadratic((5, 10), (5, 8)))
+  sketch = samples.Sketch { start: (5, 0), pieces: [:line((5, 10)), ending] }
+  [arrow] = printed(samples.block([sketch]), paper.usual_sizes).arrows() else panic("one arrowhead")
+  expect arrow.heading.y > 0.99
+}
+
 fn leads(pointer: [Command], number: Spot, route: [Stretch]) -> Bool {
   pointer[0].points[0] == number
     and (pointer[1].points[0] - route[0].from).max_abs_component() <= samples.rounding
