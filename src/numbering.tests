@@ -2,6 +2,7 @@ import ./compiler
 import ./geometry { Point }
 import ./hangul
 import ./parser
+import ./samples { Sketches }
 
 // The block runs from 10 to 92 mm.
 const large = Sizes { brush: 2, square: 102 }
@@ -49,6 +50,28 @@ test "a number stays on the first half of a stroke that ends in a hook" {
   hooked.segments.push(:quadratic(Point { x: 110_000, y: 0 }, Point { x: 110_000, y: 20_000 }))
   [_, second] = annotate([line(0, 0, 0, 100), hooked], large) else panic("two strokes")
   expect second.pointer_to is some(start) and is_at(start, 10.0, 10.0)
+}
+
+type Entry = Int where 0 <= it <= 25
+type Return = Int where 0 <= it <= 100
+
+// A brush may begin by going backward, and end by going back. Each is in percent of the stroke.
+test "going back over a stroke at either end never turns its arrowhead round" (
+  entry: Entry,
+  back: Return,
+  others: Sketches,
+  sizes: Sizes,
+) {
+  (x, y, to_x, to_y) = each((0, 50, 100, 50), (30, 90, 30, 20), (90, 10, 50, 60), (10, 0, 20, 30))
+  [start, first, last, end] = [entry, 0, 100, 100 - back].map(percent => Point {
+    x: x * 10_000 + (to_x - x) * percent * 100,
+    y: y * 10_000 + (to_y - y) * percent * 100,
+  }) else panic("four points")
+
+  var traces: List<Trace> = [Trace { start, segments: [:line(first), :line(last), :line(end)] }]
+  traces.append(samples.block(others).strokes.map(stroke => copy stroke.trace))
+  forward = (sizes.spot(last) - sizes.spot(first)).normalize_or_zero()
+  if annotate(traces, sizes)[0].arrow is some(arrow) { expect arrow.heading.dot(forward) > 0.999 }
 }
 
 test "dots in one place have no arrows, and their numbers point to them" {
