@@ -3,8 +3,8 @@ import vectors { Vec2 }
 import ./geometry { Segment, Trace }
 import ./paper { Sizes, Spot }
 
-// `heading` has a length of 1.
-pub data Station { spot: Spot, heading: Spot }
+// `heading` has a length of 1, and `along` is how far the brush has come from the stroke's start.
+pub data Station { spot: Spot, heading: Spot, along: F64 }
 
 pub data Annotation {
   number_at: Spot,
@@ -19,11 +19,17 @@ const pieces_per_curve = 16
 const directions_tried = 12
 const rings_tried = 6
 
+// The cosine of 120 degrees. A stroke that has turned by more than that is going back.
+const turned_back = -0.5
+
 // In millimeters. Two spots that are this close are one point, with no direction between them.
 const rounding_error = 1e-9
 
 // The radius of the disc behind a number.
 pub fn radius(sizes: Sizes) -> F64 { F64(sizes.square) * 0.036 }
+
+// A mark that's closer than this to a line seems to be on it.
+fn ink_reach(sizes: Sizes) -> F64 { max(F64(sizes.brush), radius(sizes)) * 0.9 }
 
 // Returns one annotation for each stroke, in the same order.
 pub fn annotate(traces: [Trace], sizes: Sizes) -> List<Annotation> {
@@ -65,14 +71,8 @@ fn place_number(tracks: [Track], at: Size, placed: [Annotation], sizes: Sizes) -
 
 // This goes by length, since stations are closer together on a tight curve than on a line.
 fn Track.first_half(self) -> List<Spot> {
-  var spots: List<Spot> = [@start], left = @length / 2.0 + rounding_error
-  for station in @stations {
-    left -= (station.spot - spots[spots.size - 1]).length()
-    if left < 0.0 { break }
-    spots.push(station.spot)
-  }
-
-  spots
+  reached = @stations.filter(station => station.along <= @length / 2.0 + rounding_error)
+  [@start] + reached.map(station => station.spot)
 }
 
 fn free_spot_near(center: Spot, placed: [Annotation], sizes: Sizes) -> Spot? {
@@ -94,7 +94,42 @@ fn free_spot_near(center: Spot, placed: [Annotation], sizes: Sizes) -> Spot? {
 fn place_arrow(tracks: [Track], at: Size, numbers: [Annotation], sizes: Sizes) -> Station? {
   distance = radius(sizes) + F64(sizes.brush) * 0.4
   free = tracks[at].stations.reversed().filter(station => is_free(station.spot, numbers, distance))
-  free[try clearest(free.map(station => station.spot), tracks, at, sizes)]
+  latest = free[try clearest(free.map(station => station.spot), tracks, at, sizes)]
+
+  // A brush often goes a little way back over a stroke, and an arrowhead there would seem to
+  // reverse the whole of it.
+  opposite = tracks[at].opposite(latest, ink_reach(sizes)) else return latest
+  should_move =
+    tracks[at].is_main_pass(opposite, latest) and is_free(opposite.spot, numbers, radius(sizes))
+  if should_move { opposite } else { latest }
+}
+
+// Of two passes over one place, the main one is on the longer side of the turn between them, or
+// else it's the first.
+fn Track.is_main_pass(self, pass: Station, other: Station) -> Bool {
+  is_first = pass.along < other.along - rounding_error
+  turn = (pass.along + other.along) / 2.0
+  is_first == (turn >= @length / 2.0 - rounding_error)
+}
+
+// Returns the nearest place at which the stroke passes a station the other way, within `reach`.
+fn Track.opposite(self, station: Station, reach: F64) -> Station? {
+  var nearest: Station? = none, least = reach, previous = 0.0
+  for other in @stations {
+    step = other.along - replace(edit previous, other.along)
+    beyond = (other.spot - station.spot).dot(other.heading)
+    if other.heading.dot(station.heading) >= turned_back or beyond.abs() > 2.0 * step { continue }
+
+    // The brush came to `other` by one straight step, so this is the nearest point on that step.
+    back = beyond.clamp(0.0, step)
+    spot = other.spot - other.heading.scale(back)
+    if (spot - station.spot).length() < least {
+      nearest = Station { spot, heading: other.heading, along: other.along - back }
+      least = (spot - station.spot).length()
+    }
+  }
+
+  nearest
 }
 
 fn is_free(spot: Spot, numbers: [Annotation], distance: F64) -> Bool {
@@ -104,7 +139,7 @@ fn is_free(spot: Spot, numbers: [Annotation], distance: F64) -> Bool {
 // Returns the first spot that's clear of the other strokes, or else the one that's farthest from
 // them.
 fn clearest(spots: [Spot], tracks: [Track], own: Size, sizes: Sizes) -> Size? {
-  enough = max(F64(sizes.brush), radius(sizes)) * 0.9
+  enough = ink_reach(sizes)
   spots.find_where(spot => clearance(spot, tracks, own) >= enough)
     else spots.find_max_by(spot => clearance(spot, tracks, own))
 }
@@ -131,7 +166,9 @@ fn track_of(trace: Trace, sizes: Sizes) -> Track {
       if length > rounding_error and (to - from).normalize() is some(heading) {
         count = (length / spacing).ceil().to_int() else panic("a square is finite")
         for step in 1..=count {
-          stations.push(Station { spot: mix(from, to, F64(step) / F64(count)), heading })
+          progress = F64(step) / F64(count)
+          along = total_length + length * progress
+          stations.push(Station { spot: mix(from, to, progress), heading, along })
         }
       }
 

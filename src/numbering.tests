@@ -74,6 +74,21 @@ test "going back over a stroke at either end never turns its arrowhead round" (
   if annotate(traces, sizes)[0].arrow is some(arrow) { expect arrow.heading.dot(forward) > 0.999 }
 }
 
+test "an arrowhead at the very point where a stroke turns back points forward" {
+  var turning = line(1, 50, 0, 50)
+  for x in [1_000_000, 790_000] { turning.segments.push(:line(Point { x, y: 500_000 })) }
+  found = annotate([turning, line(30, 0, 0, 0)], Sizes { brush: 0.02, square: 0.04 })
+  expect found[0].arrow is some(arrow) and is_at(arrow.heading, 1.0, 0.0)
+}
+
+test "a thick brush doesn't carry the arrowhead back to a stroke's entry" {
+  var entered = line(0, 0, 90, 10)
+  entered.start = Point { x: 844_000, y: 170_000 }
+  entered.segments.push(:line(Point { x: 500_000, y: 600_000 }))
+  found = annotate([entered, line(0, 0, 10, 0)], Sizes { brush: 0.02, square: 0.04 })
+  expect found[0].arrow is some(arrow) and arrow.heading.x < 0.0 < arrow.heading.y
+}
+
 test "dots in one place have no arrows, and their numbers point to them" {
   found = annotate(List.filled(5, line(0, 0, 0, 0)), large)
   expect are_apart(found, large) and found.all(annotation => annotation.arrow is none)
