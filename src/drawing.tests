@@ -246,6 +246,13 @@ test "each number is on its own stroke or points to it, and none overlaps" (
   expect not shown.has_overlapping_numbers()
 }
 
+test "a dot isn't hidden under its number" {
+  shown = printed(samples.block([samples.line(5, 5, 5, 5)]), Sizes { brush: 2, square: 36 })
+  [disc] = shown.square.marks_of("numbers", "circle") else panic("one number")
+  expect (disc.position() - shown.routes[0][0].from).length() > disc.length("r") + shown.brush / 2.0
+  shown.expect_numbers()
+}
+
 test "crowded numbers point to their own strokes, and none is left out" {
   corners = [samples.line(0, 0, 0, 0), samples.line(7, 3, 7, 4), samples.line(10, 10, 9, 10)]
   (count, must_overlap) = each((24, false), (150, true))
