@@ -1,3 +1,4 @@
+import ./geometry
 import ./hangul
 import ./paper { Millimeters, Spot }
 import ./parser
@@ -244,6 +245,31 @@ test "each number is on its own stroke or points to it, and none overlaps" (
   shown = printed(samples.block(sketches), sizes)
   shown.expect_numbers()
   expect not shown.has_overlapping_numbers()
+}
+
+// The strokes are shrunk, since it's the small ones that a number could cover.
+test "some of every stroke shows, whichever numbers are near it" (
+  sketches: Sketches,
+  sizes: Sizes,
+) {
+  side = each(50_000, 200_000, geometry.whole)
+  corner = geometry.Frame {
+    ..geometry.full_frame,
+    bottom_right: geometry.Point { x: side, y: side },
+  }
+
+  var block = samples.block(sketches)
+  for edit stroke in block.strokes { stroke.trace = stroke.trace.placed(corner) }
+  shown = printed(block, sizes)
+  discs = shown.square.marks_of("numbers", "circle")
+  for route in shown.routes {
+    spots = [route[0].from] + route.map(stretch => stretch.to)
+    expect spots.any(
+      spot => discs.all(
+        disc => (disc.position() - spot).length() >= disc.length("r") - 3.0 * samples.rounding
+      )
+    )
+  }
 }
 
 test "a dot isn't hidden under its number" {
