@@ -26,5 +26,5 @@
 - Boxes, and parts within parts, each nest up to 1,000 deep. Deeper ones are refused so that they can't overflow the stack.
 - A compound letter is spelled as one letter (ㄺ or ㅘ, not ㄹㄱ or ㅗㅏ). Anything but modern Korean and white space is refused, including punctuation.
 - On a sheet, a rule's name that's wider than the page goes on to the next line.
-- A number sits on the first half of its stroke, as near the start as it can. If other numbers are in the way it goes beside it with a pointer to the stroke's start, and it overlaps one only if there's no room nearby.
+- A number sits on the first half of its stroke, as near the start as it can. If other numbers are in the way, or it would hide a whole stroke such as a dot, it goes beside it with a pointer to the stroke's start. It overlaps a number or hides a stroke only if there's no room nearby.
 - A stroke has no arrowhead if it's a dot or numbers cover it. Where it goes back over its own ink, the arrowhead follows the pass on the longer side of the turn.

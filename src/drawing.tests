@@ -303,7 +303,7 @@ test "numbers, pointers and rule names can be seen on white paper" {
   }
 
   pointers = square.marks_of("numbers", "path")
-  expect pointers.size == 11
+  expect pointers.size == 12
   expect pointers.all(line => line.get("stroke") == "#d22" and line.length("stroke-width") >= 0.2)
 }
 

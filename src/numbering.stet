@@ -59,13 +59,13 @@ fn place_number(tracks: [Track], at: Size, placed: [Annotation], sizes: Sizes) -
   claim if result.pointer_to is some(spot) { identical(spot, tracks[at].start) }
 
   track = tracks[at]
-  free = track.first_half().filter(spot => is_free(spot, placed, 2.05 * radius(sizes)))
+  free = track.first_half().filter(spot => has_room(spot, tracks, placed, sizes))
   if clearest(free, tracks, at, sizes) is some(best) {
     return Annotation { number_at: free[best], pointer_to: none, arrow: none }
   }
 
   // If the whole neighborhood is full, a number that overlaps another is better than a missing one.
-  beside = free_spot_near(track.start, placed, sizes) else track.start
+  beside = free_spot_near(track.start, tracks, placed, sizes) else track.start
   Annotation { number_at: beside, pointer_to: track.start, arrow: none }
 }
 
@@ -75,7 +75,19 @@ fn Track.first_half(self) -> List<Spot> {
   [@start] + reached.map(station => station.spot)
 }
 
-fn free_spot_near(center: Spot, placed: [Annotation], sizes: Sizes) -> Spot? {
+// Whether a number at `spot` would be apart from the others, and leave some of each stroke showing.
+// Discs that don't touch can't cover a stroke between them, so it's enough to try this one.
+fn has_room(spot: Spot, tracks: [Track], placed: [Annotation], sizes: Sizes) -> Bool {
+  is_free(spot, placed, 2.05 * radius(sizes))
+    and not tracks.any(track => track.is_within(radius(sizes), spot))
+}
+
+fn Track.is_within(self, distance: F64, center: Spot) -> Bool {
+  (@start - center).length() <= distance
+    and @stations.all(station => (station.spot - center).length() <= distance)
+}
+
+fn free_spot_near(center: Spot, tracks: [Track], placed: [Annotation], sizes: Sizes) -> Spot? {
   reach = radius(sizes)
   for ring in 1..=rings_tried {
     for turn in 0..directions_tried {
@@ -83,7 +95,7 @@ fn free_spot_near(center: Spot, placed: [Annotation], sizes: Sizes) -> Spot? {
       spot = center - Vec2 { x: angle.cos(), y: angle.sin() }.scale(F64(ring + 1) * 1.1 * reach)
       is_in_square =
         reach <= min(spot.x, spot.y) and max(spot.x, spot.y) <= F64(sizes.square) - reach
-      if is_in_square and is_free(spot, placed, 2.05 * reach) { return spot }
+      if is_in_square and has_room(spot, tracks, placed, sizes) { return spot }
     }
   }
 

@@ -92,7 +92,7 @@ test "a thick brush doesn't carry the arrowhead back to a stroke's entry" {
 test "dots in one place have no arrows, and their numbers point to them" {
   found = annotate(List.filled(5, line(0, 0, 0, 0)), large)
   expect are_apart(found, large) and found.all(annotation => annotation.arrow is none)
-  expect found[1..].all(annotation => annotation.pointer_to is some(dot) and is_at(dot, 10.0, 10.0))
+  expect found.all(annotation => annotation.pointer_to is some(dot) and is_at(dot, 10.0, 10.0))
 }
 
 test "any strokes can be numbered, within the square" (traces: List<Trace>, sizes: Sizes) {
