@@ -35,3 +35,8 @@ expect_text err 'no such file or folder'
 
 expect_exit 0 "$PROGRAM" --help
 expect_text out usage
+
+echo 니 > lesson
+expect_exit 2 "$PROGRAM" sheet small.hoek -o lesson < lesson
+expect_text err '--out would overwrite the syllables'
+expect_text lesson 니
