@@ -40,3 +40,21 @@ echo 니 > lesson
 expect_exit 2 "$PROGRAM" sheet small.hoek -o lesson < lesson
 expect_text err '--out would overwrite the syllables'
 expect_text lesson 니
+
+# No command overwrites a file that it reads, by whatever name, and any other file is replaced.
+for command in sheet draw; do
+  for input in small.hoek lesson; do
+    cp $input before
+    ln -sf $input soft
+    ln -f $input hard
+    for name in $input ./$input "$PWD/$input" soft hard; do
+      expect_exit 2 "$PROGRAM" $command small.hoek -o "$name" < lesson
+      expect_text err '--out would overwrite'
+      cmp before "$name"
+    done
+  done
+
+  cp lesson copied
+  expect_exit 0 "$PROGRAM" $command small.hoek -o copied < lesson
+  expect_text copied '니 (ㄴㅣ)'
+done
