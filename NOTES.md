@@ -15,7 +15,7 @@
 
 ## Other rules
 - A style may leave letters out. Only the syllables that need them are refused, though `check` reports them and exits with 1. An unused rule is just a note.
-- If any syllable can't be drawn, no output is written, and an existing file is kept. `--out` never overwrites the style.
+- If any syllable can't be drawn, no output is written, and an existing file is kept. `--out` never overwrites the style, or a file of syllables that's given by `<`.
 - A part or a letter that's drawn by another has to be defined, and no shape may be drawn inside itself, even by variants that never meet.
 - A condition always looks at the syllable's own letters. Inside ㄲ, the initial is ㄲ and not ㄱ.
 - A condition that no syllable can meet is a mistake, and so are two layouts with the same name, or two variants of one letter or part. A layout may have a part's name, since it's always shown as a layout.

@@ -42,20 +42,28 @@ fn read_style(file: cli.File) -> Style {
   }
 }
 
-fn read_syllables(arguments: [Text]) -> List<Syllable> {
-  text = if arguments.is_empty() { read_input() } else { arguments.join(" ") }
+// The syllables to draw, and the file that they came from if standard input is one.
+type Lesson { syllables: List<Syllable>, file: io.Stat? }
+
+fn read_lesson(arguments: [Text]) -> Lesson {
+  if not arguments.is_empty() { return lesson_of(arguments.join(" "), none) }
+  (bytes, file) = read_input() catch e { fail Failure.cannot_start(e.unquoted()) }
+  text = bytes.utf8() else fail Failure.cannot_start("standard input isn't UTF-8")
+  lesson_of(text.trim_prefix("\u{feff}"), file)
+}
+
+fn read_input() -> (List<u8>, io.Stat?) {
+  file = io.open_stdin() else return (io.read_stdin(), none)
+  (file.read_all(), file.stat())
+}
+
+fn lesson_of(text: Str, file: io.Stat?) -> Lesson {
   syllables = hangul.read_syllables(text) catch e {
     fail Failure.mistake("in {e.word}, {e.reason}")
   }
 
   if syllables.is_empty() { fail Failure.cannot_start("there are no syllables to draw") }
-  syllables
-}
-
-fn read_input() -> Text {
-  bytes = io.read_stdin() catch e { fail Failure.cannot_start(e.unquoted()) }
-  text = bytes.utf8() else fail Failure.cannot_start("standard input isn't UTF-8")
-  text.trim_prefix("\u{feff}")
+  Lesson { syllables, file }
 }
 
 // Returns a block for every syllable, or fails with the problems of all that can't be drawn.
@@ -103,11 +111,22 @@ fn render(file: cli.File, syllables: [Text], output: Output, renderer: fn([Block
     fail Failure.cannot_start(e.reason)
   }
 
-  text = renderer(compile_all(style, read_syllables(syllables)), sizes)
+  lesson = read_lesson(syllables)
+  text = renderer(compile_all(style, lesson.syllables), sizes)
   out = output.out?.path() else return print(text)
-  is_style = io.is_same_file(out, file.path()) catch e { fail Failure.write_failed(e.unquoted()) }
-  if is_style { fail Failure.cannot_start("--out would overwrite the style") }
+  input = input_at(out, file.path(), lesson) catch e { fail Failure.write_failed(e.unquoted()) }
+  if input is some(name) {
+    fail Failure.cannot_start("--out would overwrite the {name}")
+  }
+
   io.save_or_print(out, add => add(text)) catch e { fail Failure.write_failed(e.unquoted()) }
+}
+
+// Says which of the run's inputs a path leads to, if any.
+fn input_at(path: Path, style_path: Path, lesson: Lesson) -> Text? {
+  if io.is_same_file(path, style_path) { return "style" }
+  lesson_file = try lesson.file
+  if (try io.stat(path)).is_same_file(lesson_file) { "syllables" } else { none }
 }
 
 // Returns the exit code.
@@ -122,13 +141,20 @@ fn run(command: Command) -> u8 {
 
   // Nothing is drawn on a guess, and no file is touched unless every syllable has its block.
   claim before io.save_or_print(_, _) { compile_all returned _ }
-  claim never uses files except [io.read_text, io.is_same_file, io.save_or_print]
+  claim never uses files except [
+    io.read_text,
+    io.File.read_all,
+    io.File.stat,
+    io.stat,
+    io.is_same_file,
+    io.save_or_print,
+  ]
 
   match command {
     :sheet(file, syllables, output) => render(file, syllables, output, sheet.document)
     :draw(file, syllables, output) => render(file, syllables, output, drawing.picture)
     :explain(file, syllables) => {
-      blocks = compile_all(read_style(file), read_syllables(syllables))
+      blocks = compile_all(read_style(file), read_lesson(syllables).syllables)
       print(blocks.map(report.explanation).join("\n"))
     }
     :check(file) => {
