@@ -59,6 +59,15 @@ test "the rules are named beside the block" {
   }
 }
 
+test "a rule's name in capitals isn't cut off by the picture's edge" {
+  var block = samples.block([samples.line(0, 0, 5, 5)])
+  block.strokes[0].sources[0].name = "DOWNWARD-SWEEP > ROUND-HOOK"
+  [page] = viewer.pages(picture([block], paper.usual_sizes)) else panic("one picture")
+
+  // This is the line's length in DejaVu Sans, a common default font.
+  expect page.labels[1].position().x + 56.3 < page.width
+}
+
 test "each stroke has its number, where it starts" {
   shown = group(drawn(sample, "기", Sizes { brush: 2, square: 102 }), "numbers")
   expect shown.split_text("</text>").filter_map(part => part.cut_last('>').1) == ["1", "2"]
