@@ -68,6 +68,10 @@ test "a rule's name in capitals isn't cut off by the picture's edge" {
   expect page.labels[1].position().x + 56.3 < page.width
 }
 
+test "any rule's name is inside the picture" (name: samples.Name) {
+  expect viewer.pages(picture([samples.block_named(name)], paper.usual_sizes))[0].margin() >= 3.9
+}
+
 test "each stroke has its number, where it starts" {
   shown = group(drawn(sample, "기", Sizes { brush: 2, square: 102 }), "numbers")
   expect shown.split_text("</text>").filter_map(part => part.cut_last('>').1) == ["1", "2"]

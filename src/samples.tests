@@ -52,6 +52,19 @@ pub fn block(sketches: [Sketch]) -> Block {
   }
 }
 
+// A rule's name, as a few of the characters that a name can have, repeated.
+pub data Name { picks: Picks, repeats: Repeats }
+type Picks = List<u8> where 1 <= it.size <= 4
+type Repeats = Int where 1 <= it <= 60
+
+pub fn block_named(name: Name) -> Block {
+  chars = "ABCDEFGHIJKLMNOPQRSTUVWXYZabcdefghijklmnopqrstuvwxyz0123456789-_획ㄱ".char_list()
+  text = name.picks.map(pick => "{chars[Int(pick) % chars.size]}").join("").repeat(name.repeats)
+  var named = block([line(0, 0, 5, 5)])
+  named.strokes[0].sources = List.filled(3, Source { name: text, line: 1 })
+  named
+}
+
 pub fn line(x: Tenths, y: Tenths, to_x: Tenths, to_y: Tenths) -> Sketch {
   Sketch { start: (x, y), pieces: [:line((to_x, to_y))] }
 }

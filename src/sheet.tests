@@ -121,6 +121,11 @@ test "a rule's name stays on the page, however long it is" {
   expect page.labels.map(label => copy label.text).join("").contains(name)
 }
 
+test "any rule's name is within the margins" (name: samples.Name) {
+  pages = numbered_pages([samples.block_named(name)], paper.usual_sizes)
+  expect pages.all(page => page.margin() >= 14.99)
+}
+
 // Cuts the style short, or changes one of its characters.
 test "a damaged style is refused or drawn, and never crashes" (position: u16, new_char: Char?) {
   var chars = studio_text.char_list()

@@ -163,12 +163,50 @@ data Bounds { top_left: Spot, bottom_right: Spot }
 // Each of two neighbors' edges is rounded to the nearest 0.01 mm, more than once.
 const touching = 0.03
 
-// The real font isn't known. Hangul is as wide as its size, and other letters are about half that.
+// In hundredths of the font's size, as measured in DejaVu Sans, which is a wide default font.
+const advances: List<(Text, Int)> = [
+  ("ijl", 28),
+  ("IJ", 29),
+  (" ,·", 32),
+  (":", 34),
+  ("f", 35),
+  ("-", 36),
+  ("t()", 39),
+  ("r", 41),
+  ("_–", 50),
+  ("sz", 52),
+  ("c", 55),
+  ("L", 56),
+  ("kF", 58),
+  ("vxy", 59),
+  ("P", 60),
+  ("aoTY", 61),
+  ("e", 62),
+  ("bdghnpquES", 63),
+  ("0123456789", 64),
+  ("K", 66),
+  ("AV", 68),
+  ("BRXZ", 69),
+  ("C", 70),
+  ("U", 73),
+  ("HN", 75),
+  ("DG", 77),
+  ("OQ", 79),
+  ("w", 82),
+  (">", 84),
+  ("M", 86),
+  ("m", 97),
+  ("W", 99),
+]
+
+// Hangul is as wide as its size.
+fn advance(char: Char) -> Int {
+  advances.first_where(((chars, _)) => chars.contains("{char}"))?.1 else 100
+}
+
 fn label_bounds(label: Mark) -> Bounds {
   size = label.length("font-size")
-  width = label.text.char_list()
-      .sum(char => if Int(char) >= 0x1100 { 1.0 } else if char == ' ' { 0.3 } else { 0.55 })
-    * size
+  width = F64(label.text.char_list().sum(advance)) / 100.0 * size
   Bounds {
     top_left: label.position() - Vec2 { x: 0.0, y: size },
     bottom_right: label.position() + Vec2 { x: width, y: 0.0 },
