@@ -1,7 +1,6 @@
 // Draws blocks as SVG. One unit is a millimeter, and nothing is ever scaled by a transform, since
 // that would scale the brush too.
 import markup
-import unicode
 import vectors { Vec2 }
 import ./compiler { Block }
 import ./ink
@@ -49,9 +48,16 @@ pub fn label(x: F64, y: F64, text: Str) -> Html {
   "<text x=\"{number(x)}\" y=\"{number(y)}\" font-size=\"{text_size}\" fill=\"#555\">{text}</text>\n"
 }
 
-// The viewer chooses the font, so this is a generous guess.
-pub fn text_width(text: Str) -> F64 {
-  (F64(unicode.display_width(text)) * 0.6 - F64(text.count(" ")) * 0.25) * text_size
+pub fn text_width(text: Str) -> F64 { text.char_list().sum(char_width) * text_size }
+
+// As a share of the text's size. The viewer chooses the font, so these are generous.
+table char_width(char: Char) -> F64 {
+  ' ' or ',' or ':' or '·' or '(' or ')' or '-' => 0.4
+  'f' or 'i' or 'j' or 'l' or 'r' or 't' => 0.42
+  'm' or 'w' or 'M' or 'W'               => 1.0
+  'a'..='z' or '0'..='9' or '_' or '–'   => 0.65
+  'A'..='Z' or '>'                       => 0.85
+  else                                   => 1.2
 }
 
 // Returns the square that a student copies from.
