@@ -128,6 +128,18 @@ test "an unused rule is only a note" with scenarios {
   })
 }
 
+test "check tells a layout from a part of the same name" with scenarios {
+  rules = `part x {}  layout x when vowel ㅏ and final none { draw initial  draw vowel }`
+    + `  layout y when vowel ㅏ ㅓ and final none { draw initial  draw vowel }`
+    + `  layout z when vowel ㅓ and final none { draw initial  draw vowel }`
+  notes = "note: layout y (line 1) is never used\nnote: x (line 1) is never used\n"
+  with_tool(() => {
+    write_file("twins", rules + "\n" + studio_text)
+    expect run_command("check twins")
+      == CommandResult { stdout: notes + "11,172 of 11,172 syllables can be drawn.\n" }
+  })
+}
+
 test "a letter whose parts all draw nothing is reported, and not left off the sheet"
     with scenarios {
   message = "can't draw 안: ㄴ (line 71) draws nothing\n"
