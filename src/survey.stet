@@ -5,16 +5,19 @@ import ./report { Problems }
 import ./style { Style }
 import ./variants { Context, Rule, Source }
 
+// A Source alone doesn't identify a rule, since a layout may have a part's name and line.
+pub data RuleId { subject: Subject, source: Source }
+
 pub data Survey {
   syllable_count: Int,
   drawable_count: Int,
   problems: Problems,
-  unused: List<Source>,  // in the order of the file
+  unused: List<RuleId>,  // in the order of the file
 }
 
 // The compiler stops at a syllable's first problem. This goes on, so that a letter that hasn't been
 // defined yet can't hide a tie in the next one.
-type Search { problems: Problems = Map(), reached: Set<Source> = Set() }
+type Search { problems: Problems = Map(), reached: Set<RuleId> = Set() }
 
 pub fn survey(style: Style) -> Survey {
   syllables = hangul.all_syllables()
@@ -35,7 +38,7 @@ pub fn survey(style: Style) -> Survey {
     syllable_count: syllables.size,
     drawable_count: syllables.size - undrawable.size,
     problems: search.problems,
-    unused: all_sources(style).filter(source => not search.reached.has(source)),
+    unused: all_rules(style).filter(rule => not search.reached.has(rule)),
   }
 }
 
@@ -87,7 +90,7 @@ fn Search.candidates<T>(
     }
   }
 
-  for at in found { @reached.add(rules[at].source) }
+  for at in found { @reached.add(RuleId { subject, source: rules[at].source }) }
   found
 }
 
@@ -97,16 +100,23 @@ fn Search.record(edit self, problem: Problem, syllable: Syllable) {
   if blocked.last() != syllable { blocked.push(syllable) }
 }
 
-fn all_sources(style: Style) -> List<Source> {
-  var sources = style.layouts.map(layout => layout.source)
-  for _, rules in style.shapes { sources.append(rules.map(rule => rule.source)) }
-  sources.sorted_by(source => source.line)
+fn all_rules(style: Style) -> List<RuleId> {
+  var all = style.layouts.map(layout => RuleId { subject: :layout, source: layout.source })
+  for name, rules in style.shapes {
+    all.append(rules.map(rule => RuleId { subject: :shape(name), source: rule.source }))
+  }
+
+  all.sorted_by(rule => rule.source.line)
 }
 
 pub fn Survey.summary(self) -> Text {
   var text = ""
   if not @problems.is_empty() { text.add("{report.describe_problems(@problems)}\n") }
-  for source in @unused { text.add("note: {report.cite(source)} is never used\n") }
+  for rule in @unused {
+    kind = if rule.subject is :layout { "layout " } else { "" }
+    text.add("note: {kind}{report.cite(rule.source)} is never used\n")
+  }
+
   text
     + "{@drawable_count.with_commas()} of {@syllable_count.with_commas()} syllables can be drawn.\n"
 }

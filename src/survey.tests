@@ -41,7 +41,7 @@ test "a rule that's never reached or always beaten is noted" {
       letter ㅏ closed when final any \{ stroke 0,0 to 9,9 }
       """,
   )
-  expect survey(style).unused.map(source => source.name) == ["spare", "ㅏ"]
+  expect survey(style).unused.map(rule => rule.source.name) == ["spare", "ㅏ"]
 }
 
 test "the survey and the compiler agree on which syllables can be drawn" {
