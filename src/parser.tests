@@ -30,6 +30,10 @@ test "a stroke joins lines and curves" {
   ]
 }
 
+test "a curve's second point can begin with a decimal point" {
+  expect steps_of("stroke 0,0 via 1,1 .5,3 to 4,4") == steps_of("stroke 0,0 via 1,1 0.5,3 to 4,4")
+}
+
 test "a step fills its rule's box, or the one that it's given" {
   expect steps_of("draw ㄱ  draw ㄴ in 0,50 to 40,100")
     == [:shape("ㄱ", frame(0, 0, 100, 100)), :shape("ㄴ", frame(0, 50, 40, 100))]
