@@ -34,6 +34,16 @@ test "a curve's second point can begin with a decimal point" {
   expect steps_of("stroke 0,0 via 1,1 .5,3 to 4,4") == steps_of("stroke 0,0 via 1,1 0.5,3 to 4,4")
 }
 
+test "a number is read, or refused, in the same way wherever it stands in a stroke" {
+  number = each("7", "07", "7.", ".7", "0.70", "-0", "-7", "101", ".", "1.2.3")
+  var numbers = List.filled(14, Text("9"))
+  numbers[each(0..14)] = number
+  [a, b, c, d, e, f, g] = numbers.chunks(2).map(pair => pair.join(",")) else panic("seven points")
+  found = mistake("part a \{ stroke {a} to {b} via {c} to {d} via {e} {f} to {g} }")
+  first = mistake("part a \{ stroke {number},9 to 9,9 }")
+  expect found.cut_text(": ").1 == first.cut_text(": ").1
+}
+
 test "a step fills its rule's box, or the one that it's given" {
   expect steps_of("draw ㄱ  draw ㄴ in 0,50 to 40,100")
     == [:shape("ㄱ", frame(0, 0, 100, 100)), :shape("ㄴ", frame(0, 50, 40, 100))]
