@@ -70,7 +70,8 @@ fn Parser.trace(edit self) -> Trace {
 fn Parser.segment(edit self) -> Segment {
   if not @eat_keyword("via") { return :line(@destination()) }
   first = @point()
-  if @input.skip_to_token() is not some('0'..='9') { return :quadratic(first, @destination()) }
+  is_cubic = @input.skip_to_token() is some(next) and number_chars.has(next)
+  if not is_cubic { return :quadratic(first, @destination()) }
   second = @point()
   :cubic(first, second, @destination())
 }
