@@ -104,6 +104,8 @@ proof fn nesting_along_axis(
 
   spec start = between(low, high, near) - low
   spec end = between(low, high, far) - low
+
+  // The merged frame's near edge is rounded down, which counts for less the farther the point is.
   prove start * whole * (whole - fraction)
     <= length * near * (whole - fraction)
     <= (start + 1) * whole * (whole - fraction)
