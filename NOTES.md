@@ -1,12 +1,7 @@
 # Notes
 
 ## Open questions about the spec
-- **What makes a variant "most specific"?** Taken to mean that it applies in only some of the cases in which each other matching variant does. Conditions aren't counted or ranked, and the order in the file never matters. So `vowel ㅗ` beats `vowel ㅗ ㅜ`, but `vowel ㅗ` against `final any` is a tie.
-- **Does a tie stop the sheet?** Taken as yes, when a syllable on the sheet meets it. A guess could teach a student the wrong shape.
-- **Is the brush width a length, or a share of the block?** Taken as a length in millimeters, like a real brush's, so it also stays the same when the whole block is resized.
-- **Should specificity ignore cases in which a shape is never drawn?** Taken as no. For ㅏ, `as vowel` against `final any` is reported as a tie, though ㅏ is only ever drawn as a vowel. Otherwise the winner would depend on which other shapes draw this one.
-- **Should a block have a limit on its strokes?** It has none. A real syllable has about 20, but 1,000 take seconds to number and 4,000 over a minute. Twelve parts that each draw the last one twice are enough for that, and `check` doesn't warn.
-- **Should numbers and arrowheads have a least size?** They have none. A number is 7% of its square, so it's about 1 mm high in a 20 mm one, and an arrowhead is as long as the brush is wide. With a brush that's thick for its square (4 mm in 36), about half of the studio style's syllables lose an arrowhead to the numbers, and a few have two that overlap.
+- **What counts as a line break in a copybook's text?** Taken to be any of Unicode's: LF, CR, a vertical tab (a word processor's manual break), a form feed, U+0085, U+2028 and U+2029. A form feed begins a line and not a page. Separate arguments are words on one line.
 
 ## Rules that must always hold
 1. Every stroke that I defined for a syllable appears exactly once, in my order and my direction, and none of its letters is left out.
@@ -15,10 +10,19 @@
 4. Resizing a letter moves its strokes, and never changes the width of my brush.
 5. A letter's paths stay inside the box that I gave it, however deeply it's nested. Its ink reaches half a brush further.
 6. The rule that's named for a stroke is the rule that drew it.
+7. Read in order, a copybook's models are exactly my text. No syllable or mark is lost, repeated or moved at the end of a line or a page.
+8. Every model and gray square has my strokes, in my order and direction, at my brush's width.
+9. A copybook's plan shows exactly what its pages hold.
 
 ## Other rules
+- A variant is the most specific if it applies in only some of the cases in which each other matching variant does. Conditions aren't counted or ranked, and the order in the file never matters. So `vowel ㅗ` beats `vowel ㅗ ㅜ`, but `vowel ㅗ` against `final any` is a tie.
+- That includes cases in which the shape is never drawn. For ㅏ, `as vowel` against `final any` is a tie, though ㅏ is only ever a vowel.
+- A tie stops the output when one of its syllables meets it.
+- The brush's width is a length in millimeters, so it also stays the same when the whole block is resized.
+- A block has no limit on its strokes, and `check` doesn't warn of many, though 1,000 take seconds to number and 4,000 over a minute.
+- Numbers and arrowheads have no least size. A number is 7% of its square, and an arrowhead is as long as the brush is wide. With a brush that's thick for its square, arrowheads may overlap or be lost to the numbers.
 - A style may leave letters out. Only the syllables that need them are refused, though `check` reports them and exits with 1. An unused rule is just a note.
-- If any syllable can't be drawn, no output is written, and an existing file is kept. `--out` never overwrites the style, or a file of syllables that's given by `<`.
+- If any syllable or mark can't be drawn, no output is written, and an existing file is kept. `--out` never overwrites the style, or a file of syllables that's given by `<`.
 - A part or a letter that's drawn by another has to be defined, and no shape may be drawn inside itself, even by variants that never meet.
 - A condition always looks at the syllable's own letters. Inside ㄲ, the initial is ㄲ and not ㄱ.
 - A condition that no syllable can meet is a mistake, and so are two layouts with the same name, or two variants of one letter or part. A layout may have a part's name, since it's always shown as a layout.
@@ -27,7 +31,11 @@
 - Points, including a curve's `via` points, lie from 0 to 100, with up to four decimal places. A box after `in` can't be empty or mirrored, though one that comes to less than a millionth of the block is rounded to nothing. Millimeters have up to two places.
 - A square is at most 180 mm, to fit A4, and the brush is narrower than the square.
 - Boxes, and parts within parts, each nest up to 1,000 deep. Deeper ones are refused so that they can't overflow the stack.
-- A compound letter is spelled as one letter (ㄺ or ㅘ, not ㄹㄱ or ㅗㅏ). Anything but modern Korean and white space is refused, including punctuation.
-- On a sheet, a rule's name that's wider than the page goes on to the next line.
+- A compound letter is spelled as one letter (ㄺ or ㅘ, not ㄹㄱ or ㅗㅏ). Anything but modern Korean and white space is refused, apart from a copybook's four marks. Their look-alikes, such as … and ！, are refused too.
+- On a sheet or in a key, a rule's name that's wider than the page goes on to the next line.
 - A number sits on the first half of its stroke, as near the start as it can. If other numbers are in the way, or it would hide a whole stroke such as a dot, it goes beside it with a pointer to the stroke's start. It overlaps a number or hides a stroke only if there's no room nearby.
 - A stroke has no arrowhead if it's a dot or numbers cover it. Where it goes back over its own ink, the arrowhead follows the pass on the longer side of the turn.
+- A part or a layout may have a mark's name. `draw period` always means the part, and a part never stands in for a missing mark.
+- A copybook's rows begin at the left margin, and its first set of columns touches the right one. Sets touch each other, and the room after a page's last set isn't ruled.
+- The key begins on a new page. A mark's entry reads `! (mark) · 1–2: exclamation`.
+- A copybook with several faults is refused for the first of these: the style, the sizes, a set that doesn't fit the page, the spelling, all that can't be drawn, and a syllable whose marks don't fit a line.
