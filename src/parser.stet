@@ -8,7 +8,8 @@ import ./arrangement { Arrangement, Share, Weight }
 import ./geometry { Frame, Point, Segment, Trace }
 import ./hangul { Place, as_letter }
 import ./paper { Millimeters, Sizes }
-import ./style { Slot, Step, Style }
+import ./passage { Mark }
+import ./style { MarkRule, Slot, Step, Style }
 import ./variants { Condition, Rule, Source }
 
 type Parser {
@@ -20,6 +21,7 @@ type Parser {
   groups: Map<Text, List<Char>> = Map(),
   layouts: List<Rule<Slot>> = [],
   shapes: Map<Text, List<Rule<Step>>> = Map(),
+  marks: Map<Mark, MarkRule> = Map(),
   links: List<Link> = [],
 }
 
@@ -39,7 +41,12 @@ pub fn parse(text: Str) -> Style {
   }
 
   parser.check_links()
-  Style { sizes: parser.sizes(), layouts: parser.layouts, shapes: parser.shapes }
+  Style {
+    sizes: parser.sizes(),
+    layouts: parser.layouts,
+    shapes: parser.shapes,
+    marks: parser.marks,
+  }
 }
 
 fn Parser.definition(edit self) {
@@ -51,9 +58,10 @@ fn Parser.definition(edit self) {
     "layout" => @layout_rule(start)
     "letter" => @letter_rule(start)
     "part" => @part_rule(start)
+    "mark" => @mark_rule(start)
     else => fail @input.error_at(
       start,
-      "expected `brush`, `square`, `group`, `layout`, `letter` or `part`",
+      "expected `brush`, `square`, `group`, `layout`, `letter`, `part` or `mark`",
     )
   }
 }
@@ -125,6 +133,29 @@ fn Parser.part_rule(edit self, start: Size) {
   name = @new_name("part")
   rule = @variant(name, start)
   @shapes.get_or_insert(name, []).push(rule)
+}
+
+fn Parser.mark_rule(edit self, start: Size) {
+  name_start = @next_offset()
+  name = @word()
+  mark = Mark.from_name(name)
+    else fail @input.error_at(name_start, "expected `period`, `comma`, `exclamation` or `question`")
+  if @peek_word() != "" {
+    fail @input.error_at(start, "mark {name} can't have variants or a condition")
+  }
+
+  if @marks.get(mark) is some(other) {
+    fail @input.error_at(start, "mark {name} is already on line {other.source.line}")
+  }
+
+  var traces = List<Trace>()
+  for step in @body() {
+    :stroke(trace) = step else fail @input.error_at(start, "mark {name} can't use `draw`")
+    traces.push(trace)
+  }
+
+  if traces.is_empty() { fail @input.error_at(start, "mark {name} draws nothing") }
+  @marks[mark] = MarkRule { source: Source { name, line: @lines.line_at(start) }, traces }
 }
 
 // Reads what follows a letter's or a part's name.

@@ -268,3 +268,49 @@ test "a style can choose its brush and its square" {
   expect mistake("brush 9 mm\nsquare 9 mm") == "2:1: a 9 mm brush doesn't fit in a 9 mm square"
   expect mistake("square 180.01 mm") == "1:1: a square can be at most 180 mm wide, to fit the page"
 }
+
+test "a mark has a letter's steps" {
+  mark = each(Mark.all)
+  body = `down { 7: stroke 50,0 via 90,50 to 50,100  2: gap  1: { stroke 9,9 to 0,0 } }`
+    + `across { 1: gap  1: stroke 50,50 to 50,50 in 0,0 to 50,50 }`
+  marks = parse("\nmark {mark.name} \{ {body} }").marks
+  expect marks.keys() == [mark]
+  rule = marks.values()[0]
+  expect rule.source == Source { name: mark.name, line: 2 }
+  expect rule.traces.size == 3 and rule.traces.map(trace => Step.stroke(trace)) == steps_of(body)
+}
+
+test "a mistake in a mark is reported where it is" {
+  (text, expected) = each(
+    (`mark colon {}`, "1:6: expected `period`, `comma`, `exclamation` or `question`"),
+    (`mark . {}`, "1:6: expected `period`, `comma`, `exclamation` or `question`"),
+    (`mark comma {}`, "1:1: mark comma draws nothing"),
+    (`mark comma { down { 1: gap } }`, "1:1: mark comma draws nothing"),
+    (`mark comma low { stroke 0,0 to 1,1 }`, "1:1: mark comma can't have variants or a condition"),
+    (`mark comma when final any {}`, "1:1: mark comma can't have variants or a condition"),
+    (
+      `part a {} mark comma { stroke 0,0 to 1,1  down { 1: draw a } }`,
+      "1:11: mark comma can't use `draw`",
+    ),
+    (
+      `mark comma { stroke 0,0 to 1,1 } mark comma { stroke 0,0 to 1,1 }`,
+      "1:34: mark comma is already on line 1",
+    ),
+  )
+  expect mistake(text) == expected
+}
+
+test "a mark and a part of the same name have nothing to do with each other" {
+  mark = `mark period { stroke 0,0 to 1,1 }`
+  both = parse(`part period {}` + mark)
+  expect both.marks.keys() == [:period]
+  expect both.variants_of("period").map(rule => rule.steps.size) == [0]
+  expect parse(`part period { stroke 0,0 to 1,1 }`).marks.is_empty()
+  expect mistake(`part a { draw period }` + mark) == "1:1: a draws period, which isn't defined"
+}
+
+const studio_text: Str = embed "../styles/studio.hoek"
+
+test "the studio style has all four marks" {
+  expect parse(studio_text).marks.keys() == [:period, :comma, :exclamation, :question]
+}

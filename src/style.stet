@@ -1,8 +1,9 @@
-// A teacher's style: her letters, parts and layouts, once they've been read from her file.
+// A teacher's style: her letters, parts, layouts and marks, once they've been read from her file.
 import ./geometry { Frame, Trace }
 import ./hangul { Place }
 import ./paper { Sizes }
-import ./variants { Rule }
+import ./passage { Mark }
+import ./variants { Rule, Source }
 
 // Boxes and parts are followed by recursion. This is far deeper than a style needs, and fits the
 // stack.
@@ -14,10 +15,14 @@ pub type Step = stroke(Trace) | shape(Text, Frame)
 // Where a layout puts one of the syllable's letters.
 pub data Slot { place: Place, frame: Frame }
 
+// A mark has no variants and draws no other shape, so its strokes are all that there is to it.
+pub data MarkRule { source: Source, traces: List<Trace> } where not traces.is_empty()
+
 pub data Style {
   sizes: Sizes,
   layouts: List<Rule<Slot>>,
   shapes: Map<Text, List<Rule<Step>>>,  // the variants of each letter and part, by its name
+  marks: Map<Mark, MarkRule>,
 } where layouts.all(layout => flaw_of(layout) is none)
 
 // How a layout would lose or repeat a letter in some syllable that it's for.
