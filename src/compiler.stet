@@ -1,20 +1,21 @@
-// Expands a syllable into its strokes, by a style's rules.
+// Expands a syllable or a mark into its strokes, by a style's rules.
 import ./geometry { Frame, Trace }
 import ./hangul { Place, Syllable }
+import ./passage { Mark, Sign }
 import ./style { Slot, Step, Style, max_nesting }
 import ./variants { Context, Rule, Source }
 
 pub data Stroke {
   trace: Trace,
-  place: Place,
+  place: Place?,          // none in a mark
   sources: List<Source>,  // the letter's rule, and then those of the parts that led to this stroke
 }
 
-// The strokes are in writing order, and are measured within the block.
-pub data Block { syllable: Syllable, layout: Source, strokes: List<Stroke> }
+// The strokes are in writing order, and are measured within the block. A mark has no layout.
+pub data Block { sign: Sign, layout: Source?, strokes: List<Stroke> }
 
 // What a rule is needed for.
-pub type Subject = layout | shape(Text)
+pub type Subject = layout | shape(Text) | mark(Mark)
 
 pub type Problem =
   | no_rule(Subject)
@@ -29,9 +30,43 @@ pub fn layout_context(syllable: Syllable) -> Context {
   Context { syllable, place: :initial }
 }
 
+pub fn compile_sign(style: Style, sign: Sign) -> Block {
+  claim if succeeds { result.sign == sign }
+
+  // The claims on a whole run call this too, so they can't catch a slip in it.
+  claim if sign is :syllable(syllable) {
+    if compile(style, syllable) returns block { succeeds and result == block } else { fails }
+  }
+
+  claim if sign is :mark(mark) {
+    if compile_mark(style, mark) returns block { succeeds and result == block } else { fails }
+  }
+
+  match sign {
+    :syllable(syllable) => compile(style, syllable)
+    :mark(mark) => compile_mark(style, mark)
+  }
+}
+
+fn compile_mark(style: Style, mark: Mark) -> Block {
+  claim succeeds == style.marks.has(mark)
+  claim if fails Problem(problem) { problem == :no_rule(:mark(mark)) }
+
+  // Its strokes are just the ones that were defined, since its box is the whole block.
+  claim if succeeds {
+    style.marks.get(mark) is some(defined)
+      and result.strokes.map(stroke => stroke.trace) == defined.traces
+      and every stroke in result.strokes { stroke.sources == [defined.source] }
+  }
+
+  rule = style.marks.get(mark) else fail Problem.no_rule(:mark(mark))
+  strokes = rule.traces.map(trace => Stroke { trace, place: none, sources: [rule.source] })
+  Block { sign: :mark(mark), layout: none, strokes }
+}
+
 pub fn compile(style: Style, syllable: Syllable) -> Block {
   claim if succeeds {
-    result.syllable == syllable and any at in 0..style.layouts.size {
+    result.sign == :syllable(syllable) and any at in 0..style.layouts.size {
       variants.is_most_specific(style.layouts, at, layout_context(syllable))
         and result.layout == style.layouts[at].source
         and result.strokes
@@ -106,7 +141,7 @@ pub fn compile(style: Style, syllable: Syllable) -> Block {
     if syllable.letter(place) is not none { layout.steps.count(slot => slot.place == place) == 1 }
   }
 
-  Block { syllable, layout: layout.source, strokes }
+  Block { sign: :syllable(syllable), layout: layout.source, strokes }
 }
 
 // Whichever layout wins, it has one slot for each letter of the syllable, and no others.

@@ -74,6 +74,15 @@ test "a missing letter or layout is reported" {
   expect compiled("", "가") fails Problem.no_rule(:layout)
 }
 
+test "a mark fills its block, and a part of the same name doesn't stand in for it" {
+  style = parser.parse(
+    `mark question { stroke 100,0 to 0,100  stroke 0,0 to 50,50 }  part comma { stroke 0,0 to 9,9 }`
+  )
+  expect summary(compile_sign(style, :mark(:question)))
+    == ["question: 100,0 to 0,100", "question: 0,0 to 50,50"]
+  expect compile_sign(style, :mark(:comma)) fails Problem.no_rule(:mark(:comma))
+}
+
 const studio_text: Str = embed "../styles/studio.hoek"
 
 // The usual counts, from a primer and not from the style.
@@ -88,7 +97,7 @@ fn usual_stroke_count(letter: Char) -> Int {
 test "the studio style gives every letter of every syllable its usual strokes, in order" {
   studio = parser.parse(studio_text)
   for syllable in hangul.all_syllables() {
-    var expected = List<Place>()
+    var expected = List<Place?>()
     for place in Place.all {
       if syllable.letter(place) is some(letter) {
         expected.grow_by(usual_stroke_count(letter), place)

@@ -3,10 +3,11 @@ import cli
 import io
 import ./compiler { Block }
 import ./drawing
-import ./hangul { Syllable }
+import ./hangul
 import ./ink
 import ./paper { Millimeters, Sizes }
 import ./parser
+import ./passage { Sign }
 import ./report
 import ./sheet
 import ./style { Style }
@@ -43,7 +44,7 @@ fn read_style(file: cli.File) -> Style {
 }
 
 // The syllables to draw, and the file that they came from if standard input is one.
-type Lesson { syllables: List<Syllable>, file: io.Stat? }
+type Lesson { syllables: List<Sign>, file: io.Stat? }
 
 fn read_lesson(arguments: [Text]) -> Lesson {
   if not arguments.is_empty() { return lesson_of(arguments.join(" "), none) }
@@ -63,34 +64,34 @@ fn lesson_of(text: Str, file: io.Stat?) -> Lesson {
   }
 
   if syllables.is_empty() { fail Failure.cannot_start("there are no syllables to draw") }
-  Lesson { syllables, file }
+  Lesson { syllables: syllables.map(syllable => Sign.syllable(syllable)), file }
 }
 
-// Returns a block for every syllable, or fails with the problems of all that can't be drawn.
-fn compile_all(style: Style, syllables: [Syllable]) -> List<Block> {
+// Returns a block for every sign, or fails with the problems of all that can't be drawn.
+fn compile_all(style: Style, signs: [Sign]) -> List<Block> {
   claim if succeeds {
-    result.size == syllables.size and every at in 0..syllables.size {
-      compiler.compile(style, syllables[at]) returns block and block == result[at]
+    result.size == signs.size and every at in 0..signs.size {
+      compiler.compile_sign(style, signs[at]) returns block and block == result[at]
     }
   }
 
   claim if fails {
-    any syllable in syllables { not compiler.compile(style, syllable) returns _ }
+    any sign in signs { not compiler.compile_sign(style, sign) returns _ }
   }
 
   var blocks = List<Block>(), problems: report.Problems = Map()
-  for at, syllable in syllables {
+  for at, sign in signs {
     invariant if problems.is_empty() {
       blocks.size == at and every done in 0..at {
-        compiler.compile(style, syllables[done]) returns block and block == blocks[done]
+        compiler.compile_sign(style, signs[done]) returns block and block == blocks[done]
       }
     }
 
     invariant problems.is_empty()
-      or any done in syllables { not compiler.compile(style, done) returns _ }
+      or any done in signs { not compiler.compile_sign(style, done) returns _ }
 
-    block = compiler.compile(style, syllable) catch problem {
-      problems.get_or_insert(problem, []).push_unique(syllable)
+    block = compiler.compile_sign(style, sign) catch problem {
+      problems.get_or_insert(problem, []).push_unique(sign)
       continue
     }
 

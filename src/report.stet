@@ -1,26 +1,27 @@
 // Puts the compiler's results into words for the teacher.
 import ./compiler { Block, Problem, Stroke }
-import ./hangul { Syllable }
+import ./passage { Sign }
 import ./variants { Source }
 
 const examples_shown = 6
 
-// The syllables that each problem keeps from being drawn.
-pub type Problems = Map<Problem, List<Syllable>>
+// The syllables or marks that each problem keeps from being drawn.
+pub type Problems = Map<Problem, List<Sign>>
 
 pub fn explanation(block: Block) -> Text {
-  var text = "{title(block)}, layout {cite(block.layout)}\n"
+  var text = "{heading(block, cite)}\n"
   for at, stroke in block.strokes {
     number = "{at + 1}".pad_start(4)
-    text.add("{number}  {stroke.place.name.pad_end(7)}  {trail(stroke)}\n")
+    place = stroke.place else panic("only syllables are explained")
+    text.add("{number}  {place.name.pad_end(7)}  {trail(stroke)}\n")
   }
 
   text
 }
 
-// Names the layout, and then the rules behind each run of strokes that share them.
+// Names any layout, and then the rules behind each run of strokes that share them.
 pub fn legend(block: Block) -> List<Text> {
-  var lines: List<Text> = ["{title(block)}, layout {block.layout.name}"], first = 1
+  var lines: List<Text> = [heading(block, layout => copy layout.name)], first = 1
   for run in block.strokes.chunks_by(stroke => (stroke.place, copy stroke.sources)) {
     last = first + run.size - 1
     numbers: Text = if last == first { "{first}" } else { "{first}–{last}" }
@@ -31,21 +32,26 @@ pub fn legend(block: Block) -> List<Text> {
   lines
 }
 
-fn title(block: Block) -> Text { "{block.syllable.composed()} ({block.syllable.spelling()})" }
+fn heading(block: Block, name_of: fn(Source) -> Text) -> Text {
+  title: Text = match block.sign {
+    :syllable(syllable) => "{syllable.composed()} ({syllable.spelling()})"
+    :mark(mark) => "{mark.char} (mark)"
+  }
+
+  if block.layout is some(layout) { "{title}, layout {name_of(layout)}" } else { title }
+}
 
 pub fn trail(stroke: Stroke) -> Text { stroke.sources.map(cite).join(" > ") }
 
 pub fn cite(source: Source) -> Text { "{source.name} (line {source.line})" }
 
 pub fn describe_problems(problems: Problems) -> Text {
-  problems
-    .map((problem, syllables) => "can't draw {examples(syllables)}: {describe(problem)}")
-    .join("\n")
+  problems.map((problem, signs) => "can't draw {examples(signs)}: {describe(problem)}").join("\n")
 }
 
-fn examples(syllables: [Syllable]) -> Text {
-  shown = syllables.first_items(examples_shown).map(syllable => "{syllable.composed()}")
-  others = syllables.size - shown.size
+fn examples(signs: [Sign]) -> Text {
+  shown = signs.first_items(examples_shown).map(sign => "{sign.char()}")
+  others = signs.size - shown.size
   if others == 0 { shown.join(" ") } else { "{shown.join(" ")} and {others.with_commas()} more" }
 }
 
@@ -53,6 +59,7 @@ fn describe(problem: Problem) -> Text {
   match problem {
     :no_rule(:layout) => "no layout applies"
     :no_rule(:shape(name)) => "no rule for {name} applies"
+    :no_rule(:mark(mark)) => "the style has no `mark {mark.name}`"
     :blank(source) => "{cite(source)} draws nothing"
     :tie(subject, sources) => {
       rules: Text = if subject is :shape(name) { "rules for {name}" } else { "layouts" }

@@ -1,5 +1,6 @@
 import ./geometry { Point, Trace }
-import ./hangul { Place }
+import ./hangul { Place, Syllable }
+import ./parser
 
 // With only a few rules, neighboring strokes often share them.
 type Name = stem | foot
@@ -8,7 +9,7 @@ type Trail = List<Name> where 1 <= it.size <= 2
 fn block_of(strokes: [(Place, Trail)]) -> Block {
   dot = Trace { start: Point { x: 0, y: 0 }, segments: [] }
   Block {
-    syllable: Syllable { initial: 'ㅎ', vowel: 'ㅏ', final: 'ㄴ' },
+    sign: :syllable(Syllable { initial: 'ㅎ', vowel: 'ㅏ', final: 'ㄴ' }),
     layout: Source { name: "stacked", line: 7 },
     strokes: strokes.map(((place, names)) => Stroke {
       trace: dot,
@@ -44,4 +45,10 @@ test "an explanation has a line for each stroke, with its rules and their lines"
     cited = names.map(name => if name == :stem { "stem (line 1)" } else { "foot (line 2)" })
     expect lines[at + 1].words().list().join(" ") == "{at + 1} {place.name} {cited.join(" > ")}"
   }
+}
+
+test "a mark's legend names its rule" {
+  style = parser.parse(`mark exclamation { stroke 50,0 to 50,70  stroke 50,90 to 50,90 }`)
+  expect legend(compiler.compile_sign(style, :mark(:exclamation)))
+    == ["! (mark)", "1–2: exclamation"]
 }

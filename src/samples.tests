@@ -46,7 +46,7 @@ pub fn block(sketches: [Sketch]) -> Block {
   })
 
   Block {
-    syllable: Syllable { initial: 'ㄱ', vowel: 'ㅏ', final: none },
+    sign: :syllable(Syllable { initial: 'ㄱ', vowel: 'ㅏ', final: none }),
     layout: Source { name: "beside", line: 1 },
     strokes,
   }

@@ -1,6 +1,7 @@
 // Tries a style on every syllable, to find its ties, its gaps and the rules that are never used.
 import ./compiler { Problem, Subject }
 import ./hangul { Place, Syllable }
+import ./passage { Sign }
 import ./report { Problems }
 import ./style { Style }
 import ./variants { Context, Rule, Source }
@@ -32,7 +33,7 @@ pub fn survey(style: Style) -> Survey {
     }
   }
 
-  var undrawable = Set<Syllable>()
+  var undrawable = Set<Sign>()
   for _, blocked in search.problems { undrawable.extend(blocked) }
   Survey {
     syllable_count: syllables.size,
@@ -97,7 +98,7 @@ fn Search.candidates<T>(
 // A syllable such as 각 can meet one problem in two places, and is listed once.
 fn Search.record(edit self, problem: Problem, syllable: Syllable) {
   edit blocked = @problems.get_or_insert(problem, [])
-  if blocked.last() != syllable { blocked.push(syllable) }
+  if blocked.last() != :syllable(syllable) { blocked.push(:syllable(syllable)) }
 }
 
 fn all_rules(style: Style) -> List<RuleId> {

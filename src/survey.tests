@@ -59,7 +59,7 @@ test "the survey and the compiler agree on which syllables can be drawn" {
   var drawn = 0
   for syllable in hangul.all_syllables() {
     _ = compiler.compile(style, syllable) catch problem {
-      expect found.problems.get(problem)?.has(syllable) == true
+      expect found.problems.get(problem)?.has(:syllable(syllable)) == true
       continue
     }
 
@@ -84,7 +84,8 @@ test "check and the compiler both refuse a blank letter, even inside another let
   )
   blank = Problem.blank(Source { name: "ㄱ", line: 1 })
   blocked = hangul.all_syllables().filter(syllable => syllable.final is some('ㄱ' | 'ㄲ' | 'ㄺ'))
-  expect survey(style).problems == Map.of_pairs([(blank, blocked)])
+  expect survey(style).problems
+    == Map.of_pairs([(blank, blocked.map(syllable => Sign.syllable(syllable)))])
   for syllable in hangul.read_syllables("각갂닭") {
     expect compiler.compile(style, syllable) fails Problem.blank(Source { name: "ㄱ", line: 1 })
   }
