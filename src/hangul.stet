@@ -104,7 +104,7 @@ pub fn read_syllables(text: Str) -> List<Syllable> {
 }
 
 // Returns the syllable that `letters` begin with, and how many of them it takes.
-fn first_syllable(word: Str, letters: [Char]) -> (Syllable, Size) {
+pub fn first_syllable(word: Str, letters: [Char]) -> (Syllable, Size) {
   initial = letters[0]
   if decompose(initial) is some(syllable) { return (syllable, 1) }
   if not is_letter(initial) {
