@@ -14,7 +14,7 @@ const page_height = 294.0
 
 const margin = 15.0
 const usable_width = F64(paper.widest_square)
-const usable_height = page_height - 2.0 * margin
+const usable_height = F64(paper.usable_height)
 const space_between_exercises = 4.0
 
 // A model, a square to trace and an empty one.
