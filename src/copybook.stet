@@ -1,0 +1,43 @@
+// Sets a whole text on pages. The plan and the printed pages are two views of one Copybook.
+import ./breaking { Line }
+import ./passage { Paragraph }
+import ./ruling { Ruling }
+
+// Each page has its lines of text in reading order, one for each set.
+pub type Copybook { ruling: Ruling, pages: List<List<Line>> }
+  // Only the squares that are ruled get drawn, so anything beyond them would be lost.
+  claim every page in @pages { fits(page, @ruling) }
+
+spec fn fits(page: [Line], ruling: Ruling) -> Bool {
+  0 < page.size <= ruling.sets_per_page()
+    and every line in page { breaking.is_well_formed(line, ruling.squares_per_line()) }
+}
+
+pub fn Copybook.new(paragraphs: [Paragraph], ruling: Ruling) -> Copybook {
+  require ruling.sets_per_page() > 0
+  claim if succeeds { result.ruling == ruling }
+
+  // Read in order, the pages have exactly the text's syllables and marks.
+  claim if succeeds {
+    breaking.signs_on(result.pages.flat_map(page => page))
+      == paragraphs.flat_map(words => breaking.signs_of(words))
+  }
+
+  // Only the last page has room for another set.
+  claim if succeeds {
+    every at in 0..result.pages.size - 1 { result.pages[at].size == ruling.sets_per_page() }
+  }
+
+  lines = breaking.into_lines(paragraphs, ruling.squares_per_line())
+  Copybook { ruling, pages: lines.chunks(ruling.sets_per_page()).map(page => copy page) }
+}
+
+pub fn Copybook.plan(self) -> Text {
+  var text = ""
+  for at, page in @pages {
+    text.add("page {at + 1}\n")
+    for line in page { text.add("{breaking.shown(line)}\n") }
+  }
+
+  text
+}
