@@ -1,7 +1,11 @@
 // Sets a whole text on pages. The plan and the printed pages are two views of one Copybook.
+import markup
 import ./breaking { Line }
-import ./passage { Paragraph }
+import ./compiler { Block }
+import ./drawing
+import ./passage { Paragraph, Sign }
 import ./ruling { Ruling }
+import ./sheet
 
 // Each page has its lines of text in reading order, one for each set.
 pub type Copybook { ruling: Ruling, pages: List<List<Line>> }
@@ -40,4 +44,40 @@ pub fn Copybook.plan(self) -> Text {
   }
 
   text
+}
+
+// `blocks` has one for each different sign in the text, in the order that the key lists them.
+pub fn Copybook.document(self, blocks: [Block]) -> Text {
+  by_sign = Map.of(blocks, block => (block.sign, block))
+  sheet.document_with_key(@pages.map(page => draw_page(page, by_sign, @ruling)), blocks)
+}
+
+fn draw_page(page: [Line], blocks: Map<Sign, Block>, ruling: Ruling) -> Html {
+  var squares = List<Html>()
+  for set, text in page {
+    for line in 0..ruling.lines_per_set() {
+      for at in 0..ruling.squares_per_line() {
+        sign = if at < text.size { text[at] } else { none }
+        corner = ruling.corner(set, line, at)
+        square = draw_square(sign, line, blocks, ruling)
+        squares.push(drawing.moved(F64(corner.x), F64(corner.y), square))
+      }
+    }
+  }
+
+  "{squares}"
+}
+
+// `line` is the position of the square's line in its set.
+fn draw_square(sign: Sign?, line: Size, blocks: Map<Sign, Block>, ruling: Ruling) -> Html {
+  if sign is some(written) and line <= ruling.traced {
+    block = blocks.get(written) else panic("every sign in the text has a block")
+    if line == 0 {
+      drawing.model(block, ruling.sizes)
+    } else {
+      drawing.tracing(block, ruling.sizes)
+    }
+  } else {
+    drawing.empty_square(ruling.sizes)
+  }
 }

@@ -4,7 +4,7 @@ import ./drawing
 import ./paper { Millimeters }
 import ./samples { Blocks, SheetSizes }
 import ./sheet
-import ./viewer { Square }
+import ./viewer
 
 test "every length that a brush can have is written exactly" {
   for hundredths in 1..=18_000 {
@@ -12,37 +12,11 @@ test "every length that a brush can have is written exactly" {
   }
 }
 
-fn expect_ink(square: Square, class: Str, block: Block, sizes: Sizes) {
-  paths = square.marks_of(class, "path")
-  expect square.side == F64(sizes.square) and paths.size == block.strokes.size
-  for at, mark in paths {
-    expect Millimeters.read(mark.get("stroke-width")) == sizes.brush
-
-    // With these, the ink is just what a round brush of that width would leave, even for a dot.
-    expect mark.get("stroke-linecap") == "round" and mark.get("stroke-linejoin") == "round"
-    expect mark.get("fill") == "none" and mark.get("stroke-dasharray") == ""
-    expect mark.get("stroke") == if class == "model" { "#222" } else { "#ddd" }
-    if class == "model" {
-      expect mark.text == "{at + 1}: {block.strokes[at].sources[0].name} (line 1)"
-    }
-
-    found = mark.commands()
-    wanted = samples.commands(block.strokes[at].trace, square.corner, sizes)
-    expect found.map(step => (copy step.letter, step.points.size))
-      == wanted.map(step => (copy step.letter, step.points.size))
-    for index, step in found {
-      for which, point in step.points {
-        expect (point - wanted[index].points[which]).max_abs_component() <= samples.rounding
-      }
-    }
-  }
-}
-
 test "a picture has each block's strokes, with the chosen brush" (drawn: Blocks, sizes: Sizes) {
   blocks = drawn.map(sketches => samples.block(sketches))
   [page] = viewer.pages(drawing.picture(blocks, sizes)) else panic("one picture")
   expect page.squares.size == blocks.size
-  for at, square in page.squares { expect_ink(square, "model", blocks[at], sizes) }
+  for at, square in page.squares { samples.expect_ink(square, "model", blocks[at], sizes) }
 }
 
 fn expect_sheet_ink(blocks: [Block], sizes: Sizes) {
@@ -51,8 +25,11 @@ fn expect_sheet_ink(blocks: [Block], sizes: Sizes) {
   expect each_has >= 3 and each_has * blocks.size == squares.size
   for at, block in blocks {
     exercise = squares[at * each_has..(at + 1) * each_has]
-    expect_ink(exercise[0], "model", block, sizes)
-    for square in exercise[1..1 + each_has / 2] { expect_ink(square, "tracing", block, sizes) }
+    samples.expect_ink(exercise[0], "model", block, sizes)
+    for square in exercise[1..1 + each_has / 2] {
+      samples.expect_ink(square, "tracing", block, sizes)
+    }
+
     for square in exercise[1 + each_has / 2..] {
       expect square.marks.all(mark => mark.get("class") == "")
     }

@@ -37,6 +37,16 @@ pub fn read(text: Str) -> List<Paragraph> {
   paragraphs
 }
 
+// Returns each different sign once, in order of first use.
+pub fn distinct_signs(paragraphs: [Paragraph]) -> List<Sign> {
+  var seen = Set<Sign>()
+  for words in paragraphs {
+    for word in words { seen.extend(word) }
+  }
+
+  seen.keys()
+}
+
 fn is_line_break(char: Char) -> Bool {
   char is '\n' | '\u{b}' | '\u{c}' | '\r' | '\u{85}' | '\u{2028}' | '\u{2029}'
 }

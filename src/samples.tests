@@ -3,9 +3,9 @@ import vectors { Vec2 }
 import ./compiler { Block, Stroke }
 import ./geometry { Point, Trace }
 import ./hangul { Syllable }
-import ./paper { Sizes, Spot }
+import ./paper { Millimeters, Sizes, Spot }
 import ./variants { Source }
-import ./viewer { Command }
+import ./viewer { Command, Square }
 
 // Each number is written to the nearest 0.01 mm.
 pub const rounding = 0.0051
@@ -90,6 +90,32 @@ pub fn commands(trace: Trace, corner: Spot, sizes: Sizes) -> List<Command> {
 
 fn on_paper(millionths: Int, sizes: Sizes) -> F64 {
   F64(sizes.brush) / 2.0 + F64(sizes.square - sizes.brush) * (0.09 + 0.82 * F64(millionths) / 1e6)
+}
+
+pub fn expect_ink(square: Square, class: Str, block: Block, sizes: Sizes) {
+  paths = square.marks_of(class, "path")
+  expect square.side == F64(sizes.square) and paths.size == block.strokes.size
+  for at, mark in paths {
+    expect Millimeters.read(mark.get("stroke-width")) == sizes.brush
+
+    // With these, the ink is just what a round brush of that width would leave, even for a dot.
+    expect mark.get("stroke-linecap") == "round" and mark.get("stroke-linejoin") == "round"
+    expect mark.get("fill") == "none" and mark.get("stroke-dasharray") == ""
+    expect mark.get("stroke") == if class == "model" { "#222" } else { "#ddd" }
+    if class == "model" {
+      expect mark.text == "{at + 1}: {block.strokes[at].sources[0].name} (line 1)"
+    }
+
+    found = mark.commands()
+    wanted = commands(block.strokes[at].trace, square.corner, sizes)
+    expect found.map(step => (copy step.letter, step.points.size))
+      == wanted.map(step => (copy step.letter, step.points.size))
+    for index, step in found {
+      for which, point in step.points {
+        expect (point - wanted[index].points[which]).max_abs_component() <= rounding
+      }
+    }
+  }
 }
 
 // A short straight piece of a stroke, which begins `along` millimeters from the stroke's start.

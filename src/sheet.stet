@@ -31,13 +31,28 @@ pub fn document(blocks: [Block], sizes: Sizes) -> Text {
     pages.add_exercise(square_rows(block, sizes) + caption(block))
   }
 
-  pages.finish_page()
+  pages.into_document()
+}
+
+// Each of `drawn` fills the space inside a page's margins. The blocks' captions follow them.
+pub fn document_with_key(take drawn: List<Html>, blocks: [Block]) -> Text {
+  var pages = Pages {}
+  for contents in take drawn {
+    pages.add_exercise([Band { height: usable_height, contents }])
+  }
+
+  for block in blocks { pages.add_exercise(caption(block)) }
+  pages.into_document()
+}
+
+fn Pages.into_document(take self) -> Text {
+  @finish_page()
   html: Html = """
     <!doctype html>
     <html><head><meta charset="utf-8"><title>Practice sheet</title>
     <style>@page \{ size: A4; margin: 0 } body \{ margin: 0 } svg \{ display: block } svg + svg \{ break-before: page }</style>
     </head><body>
-    {pages.finished}
+    {@finished}
     </body></html>
 
     """
