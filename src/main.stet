@@ -2,6 +2,7 @@
 import cli
 import io
 import ./compiler { Block }
+import ./copybook { Copybook }
 import ./drawing
 import ./hangul
 import ./ink
@@ -9,6 +10,7 @@ import ./paper { Millimeters, Sizes }
 import ./parser
 import ./passage { Sign }
 import ./report
+import ./ruling { Repeats, Ruling }
 import ./sheet
 import ./style { Style }
 import ./survey
@@ -17,6 +19,7 @@ import ./survey
 // ㅎㅏㄴ or 한. If none are given, they're read from standard input.
 type Command =
   | sheet(style: cli.File, syllables: List<Text>, Output)  // make A4 practice pages, as HTML
+  | copybook(style: cli.File, text: List<Text>, Output, Practice)  // set a whole text on A4 pages
   | draw(style: cli.File, syllables: List<Text>, Output)  // draw the numbered strokes as SVG
   | explain(style: cli.File, syllables: List<Text>)  // list the rules behind each stroke
   | check(style: cli.File)  // try every syllable, and report ties, gaps and unused rules
@@ -27,7 +30,15 @@ data Output {
   square: Millimeters?,  // the side of each square, in place of the style's
 }
 
+data Practice {
+  trace: Repeats = 1,  // repeat each line in pale gray this many times
+  blank: Repeats = 1,  // and then as empty squares this many times
+  down: Bool,          // write in columns, from the right
+  plan: Bool,          // write a text preview in place of the pages
+}
+
 Command is cli.Cli
+Practice is cli.Cli
 
 Output is cli.Cli {
   out as "-o --out FILE", brush as "--brush MM", square as "--square MM"
@@ -43,14 +54,14 @@ fn read_style(file: cli.File) -> Style {
   }
 }
 
-// The syllables to draw, and the file that they came from if standard input is one.
-type Lesson { syllables: List<Sign>, file: io.Stat? }
+// The text to draw, and the file that it came from if standard input is one.
+type Lesson { text: Text, file: io.Stat? }
 
 fn read_lesson(arguments: [Text]) -> Lesson {
-  if not arguments.is_empty() { return lesson_of(arguments.join(" "), none) }
+  if not arguments.is_empty() { return Lesson { text: arguments.join(" "), file: none } }
   (bytes, file) = read_input() catch e { fail Failure.cannot_start(e.unquoted()) }
   text = bytes.utf8() else fail Failure.cannot_start("standard input isn't UTF-8")
-  lesson_of(text.trim_prefix("\u{feff}"), file)
+  Lesson { text: text.trim_prefix("\u{feff}"), file }
 }
 
 fn read_input() -> (List<u8>, io.Stat?) {
@@ -58,13 +69,14 @@ fn read_input() -> (List<u8>, io.Stat?) {
   (file.read_all(), file.stat())
 }
 
-fn lesson_of(text: Str, file: io.Stat?) -> Lesson {
-  syllables = hangul.read_syllables(text) catch e {
-    fail Failure.mistake("in {e.word}, {e.reason}")
-  }
+fn Lesson.read_by<T>(self, reader: fn(Str) -> List<T> fails hangul.Misspelling) -> List<T> {
+  found = reader(@text) catch e { fail Failure.mistake("in {e.word}, {e.reason}") }
+  if found.is_empty() { fail Failure.cannot_start("there are no syllables to draw") }
+  found
+}
 
-  if syllables.is_empty() { fail Failure.cannot_start("there are no syllables to draw") }
-  Lesson { syllables: syllables.map(syllable => Sign.syllable(syllable)), file }
+fn Lesson.syllables(self) -> List<Sign> {
+  @read_by(hangul.read_syllables).map(syllable => Sign.syllable(syllable))
 }
 
 // Returns a block for every sign, or fails with the problems of all that can't be drawn.
@@ -106,16 +118,48 @@ fn print(text: Str) {
   io.with_stdout(add => add(text)) catch e { fail Failure.write_failed(e.unquoted()) }
 }
 
+fn Output.sizes(self, style: Style) -> Sizes {
+  style.sizes.changed(@brush, @square) catch e { fail Failure.cannot_start(e.reason) }
+}
+
 fn render(file: cli.File, syllables: [Text], output: Output, renderer: fn([Block], Sizes) -> Text) {
   style = read_style(file)
-  sizes = style.sizes.changed(output.brush, output.square) catch e {
-    fail Failure.cannot_start(e.reason)
+  sizes = output.sizes(style)
+  lesson = read_lesson(syllables)
+  write(renderer(compile_all(style, lesson.syllables()), sizes), output, file, lesson)
+}
+
+fn make_copybook(file: cli.File, text: [Text], output: Output, practice: Practice) {
+  style = read_style(file)
+  sizes = output.sizes(style)
+  ruling = Ruling { sizes, traced: practice.trace, blank: practice.blank, is_down: practice.down }
+  if ruling.sets_per_page() == 0 {
+    fail Failure.cannot_start(
+      "a set of {ruling.lines_per_set()} lines doesn't fit on a page, so lower --square, --trace or --blank"
+    )
   }
 
-  lesson = read_lesson(syllables)
-  text = renderer(compile_all(style, lesson.syllables), sizes)
+  // A plan goes through all of this too, so that it refuses whatever the pages would.
+  lesson = read_lesson(text)
+  paragraphs = lesson.read_by(passage.read)
+  blocks = compile_all(style, passage.distinct_signs(paragraphs))
+  book = Copybook(paragraphs, ruling) catch e {
+    word = e.word.map(sign => "{sign.char()}").join("")
+    room = ruling.squares_per_line().with_noun("square", "squares")
+    fail Failure.cannot_start(
+      "in {word}, a syllable with its marks is longer than a line of {room}"
+    )
+  }
+
+  write(if practice.plan { book.plan() } else { book.document(blocks) }, output, file, lesson)
+}
+
+fn write(text: Str, output: Output, style_file: cli.File, lesson: Lesson) {
   out = output.out?.path() else return print(text)
-  input = input_at(out, file.path(), lesson) catch e { fail Failure.write_failed(e.unquoted()) }
+  input = input_at(out, style_file.path(), lesson) catch e {
+    fail Failure.write_failed(e.unquoted())
+  }
+
   if input is some(name) {
     fail Failure.cannot_start("--out would overwrite the {name}")
   }
@@ -134,7 +178,7 @@ fn input_at(path: Path, style_path: Path, lesson: Lesson) -> Text? {
 fn run(command: Command) -> u8 {
   // Every stroke is inked with the brush that was asked for, or else the style's.
   claim before ink.strokes(_, _, sizes) {
-    command is :sheet(_, _, output) | :draw(_, _, output)
+    command is :sheet(_, _, output) | :draw(_, _, output) | :copybook(_, _, output, _)
       and last read_style returned style
       and sizes.brush == (output.brush else style.sizes.brush)
       and sizes.square == (output.square else style.sizes.square)
@@ -153,9 +197,10 @@ fn run(command: Command) -> u8 {
 
   match command {
     :sheet(file, syllables, output) => render(file, syllables, output, sheet.document)
+    :copybook(file, text, output, practice) => make_copybook(file, text, output, practice)
     :draw(file, syllables, output) => render(file, syllables, output, drawing.picture)
     :explain(file, syllables) => {
-      blocks = compile_all(read_style(file), read_lesson(syllables).syllables)
+      blocks = compile_all(read_style(file), read_lesson(syllables).syllables())
       print(blocks.map(report.explanation).join("\n"))
     }
     :check(file) => {

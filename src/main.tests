@@ -188,3 +188,133 @@ test "sheet saves pages to print, unless there's a tie" with scenarios {
     expect run_command("sheet small 가거") == CommandResult { exit_code: 1, stderr: tie_message }
   })
 }
+
+const marked_style = """
+  layout open when final none \{ across \{ 1: draw initial   1: draw vowel } }
+  layout closed when final any \{ down \{ 2: across \{ 1: draw initial   1: draw vowel }   1: draw final } }
+  letter ㄱ \{ stroke 0,10 to 80,10 to 80,90 }
+  letter ㄴ \{ stroke 10,10 to 10,90 to 90,90 }
+  letter ㄷ \{ stroke 10,10 to 90,10   draw ㄴ }
+  letter ㄹ \{ down \{ 1: draw ㄱ   1: draw ㄷ } }
+  letter ㅣ \{ stroke 50,0 to 50,100 }
+  letter ㅏ \{ draw ㅣ   stroke 50,50 to 100,50 }
+  mark period \{ stroke 20,90 to 20,90 }
+  mark comma \{ stroke 20,85 to 15,100 }
+  mark exclamation \{ down \{ 7: stroke 50,0 to 50,100   2: gap   1: stroke 50,50 to 50,50 } }
+
+  """
+
+fn with_marks(scene: fn()) {
+  scenarios.run(main, autostart: false, files: [("marked", marked_style)], scene)
+}
+
+test "a plan keeps the text's words, marks and line breaks" with scenarios {
+  input = "기린 나가다\n\n  난   ㄱㅣㄹ 가 \nㄷㅏㄹ린다!\n가.\n"
+  with_marks(() => {
+    expect run_command("copybook marked --plan", input: input)
+      == CommandResult { stdout: "page 1\n기린\n나가다\npage 2\n난_길_가\n달린다!\npage 3\n가.\n" }
+  })
+}
+
+test "a plan in columns has longer lines" with scenarios {
+  with_marks(() => {
+    expect run_command(
+      "copybook marked 기린, 나가다 난 길 가다가 기다린다. 달린다! --down --blank 0 --plan"
+    )
+      == CommandResult {
+        stdout: "page 1\n기린,_나가다\n난_길_가다가\npage 2\n기다린다.\n달린다!\n",
+      }
+  })
+}
+
+test "a plan breaks long words" with scenarios {
+  input = "난 기다린다! 가 가나다라가나다라길 간다\n"
+  with_marks(() => {
+    expect run_command("copybook marked --square 45 --trace 0 --blank 0 --plan", input: input)
+      == CommandResult {
+        stdout: "page 1\n난\n기다린\n다!_가\n가나다라\n가나다라\npage 2\n길_간다\n",
+      }
+  })
+}
+
+test "copybook prints or saves its pages or its plan, as the options say" with scenarios {
+  with_marks(() => {
+    command = "copybook marked 가 나! --square 20 --brush 1.25 --trace 2 --blank 9"
+    html = run_command(command).stdout
+    expect html.count(`class="model"`) == 3 and html.count(`class="tracing"`) == 6
+    expect html.count(`stroke-width="1.25"`) == 9 and html.count(`<rect width="20"`) == 12 * 9
+    expect run_command("{command} -o out") == CommandResult {}
+    expect read_file("out") == html
+    expect run_command("{command} -o out --plan") == CommandResult {}
+    expect read_file("out") == "page 1\n가_나!\n"
+  })
+}
+
+test "the plan and the pages refuse the same things, and leave the files alone" with scenarios {
+  tied_rules = `letter ㄱ first when as initial { stroke 0,0 to 90,0 to 0,100 }`
+    + `letter ㄱ open when final none { stroke 0,0 to 90,0 to 90,100 }`
+  tie = """
+    can't draw 가: these rules for ㄱ tie
+        ㄱ first (line 12)
+        ㄱ open (line 12)
+      Narrow their conditions, or add a rule for just the cases that they share.
+    """
+  no_room = "lines doesn't fit on a page, so lower --square, --trace or --blank"
+  (arguments, exit_code, message): (Text, u8, Text) = each(
+    ("marked 간다?", 1, "can't draw ?: the style has no `mark question`"),
+    (
+      "marked 마?",
+      1,
+      "can't draw 마: no rule for ㅁ applies\ncan't draw ?: the style has no `mark question`",
+    ),
+    ("marked 간다 !", 1, "in !, ! has to come right after a syllable or another mark"),
+    ("tied 난 가다.", 1, tie),
+    (
+      "marked 간다... --square 60",
+      2,
+      "in 간다..., a syllable with its marks is longer than a line of 3 squares",
+    ),
+    ("marked 가 --square 61 --down", 2, "a set of 3 {no_room}"),
+    ("marked 가 --trace 6", 2, "a set of 8 {no_room}"),
+    ("marked 가 --brush 36", 2, "a 36 mm brush doesn't fit in a 36 mm square"),
+    ("marked", 2, "there are no syllables to draw"),
+  )
+  with_marks(() => {
+    write_file("tied", marked_style + tied_rules)
+    write_file("out", "last week's")
+    for options in ["", " --plan", " -o out", " --plan -o out"] {
+      expect run_command("copybook {arguments}{options}")
+        == CommandResult { exit_code, stderr: "{message}\n" }
+    }
+
+    expect read_file("out") == "last week's"
+  })
+}
+
+test "copybook doesn't overwrite its style, and says if it can't write" with scenarios {
+  command = each("copybook marked 가", "copybook marked 가 --plan")
+  with_marks(() => {
+    expect run_command("{command} -o ./marked")
+      == CommandResult { exit_code: 2, stderr: "--out would overwrite the style\n" }
+    expect run_command("{command} -o absent/out").exit_code == 3
+  })
+}
+
+test "--trace and --blank are whole numbers from 0 to 9" with scenarios {
+  option = "{each("--trace", "--blank")} {each("10", "-1", "1.5", "two")}"
+  with_marks(() => {
+    expect run_command("copybook marked 가 --square 10 {option}").exit_code == 2
+  })
+}
+
+test "the other commands refuse punctuation, and check says nothing of marks" with scenarios {
+  stderr = "in 가., . isn't a modern Korean letter or syllable\n"
+  with_marks(() => {
+    for command in ["sheet", "draw", "explain"] {
+      expect run_command("{command} marked 가.") == CommandResult { exit_code: 1, stderr }
+    }
+
+    write_file("unmarked", marked_style.cut_text("mark ").0)
+    expect run_command("check marked") == run_command("check unmarked")
+  })
+}

@@ -32,6 +32,24 @@ for command in draw sheet; do
   expect_count drawn '<circle' "$strokes"
 done
 
+# A copybook's models are its text, as one long word or as many, and its plan has the same lines.
+awk '{ printf "%s", $0 }' syllables > word
+awk '{ printf "%s%s", $0, NR % 3 ? "" : "! " }' syllables > words
+"$PROGRAM" copybook "$studio" -o drawn < word
+expect_count drawn 'class="model"' 11172
+expect_count drawn 'class="tracing"' 11172
+expect_count drawn '<circle' "$strokes"
+expect_count drawn ', layout ' 11172
+"$PROGRAM" copybook "$studio" --down --square 20 -o drawn < words
+expect_count drawn 'class="model"' $((11172 + 11172 / 3))
+"$PROGRAM" copybook "$studio" --down --square 20 --plan < words > plan
+expect_count drawn '<rect width="20"' $(($(grep -vc '^page' plan) * 3 * 13))
+[ "$(grep -v '^page' plan | tr -d '_!\n')" = "$(awk '/, layout / { printf "%s", $1 }' explained)" ]
+
+# The smallest squares, in the largest set.
+"$PROGRAM" copybook "$studio" 가. --square 0.02 --brush 0.01 --trace 9 --blank 9 --down -o drawn
+expect_count drawn '<rect width="0.02"' $((13200 * 19))
+
 # Parts and boxes can each be nested 1,000 deep.
 awk 'BEGIN {
   print "layout a when final none { draw initial  draw vowel }"

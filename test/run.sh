@@ -42,7 +42,7 @@ expect_text err '--out would overwrite the syllables'
 expect_text lesson 니
 
 # No command overwrites a file that it reads, by whatever name, and any other file is replaced.
-for command in sheet draw; do
+for command in sheet draw copybook; do
   for input in small.hoek lesson; do
     cp $input before
     ln -sf $input soft
