@@ -186,6 +186,7 @@ fn run(command: Command) -> u8 {
 
   // Nothing is drawn on a guess, and no file is touched unless every syllable has its block.
   claim before io.save_or_print(_, _) { compile_all returned _ }
+  claim before Copybook.plan(_) { compile_all returned _ }
   claim never uses files except [
     io.read_text,
     io.File.read_all,

@@ -39,12 +39,15 @@ pub fn read(text: Str) -> List<Paragraph> {
 
 // Returns each different sign once, in order of first use.
 pub fn distinct_signs(paragraphs: [Paragraph]) -> List<Sign> {
-  var seen = Set<Sign>()
-  for words in paragraphs {
-    for word in words { seen.extend(word) }
+  // These are the signs that get compiled, so a plan would miss the problems of one that's left
+  // out.
+  claim every words in paragraphs {
+    every word in words {
+      every sign in word { result.has(sign) }
+    }
   }
 
-  seen.keys()
+  Set.of(paragraphs.flat_map(words => words.flat_map(word => copy word))).keys()
 }
 
 fn is_line_break(char: Char) -> Bool {
