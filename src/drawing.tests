@@ -2,6 +2,7 @@ import ./geometry
 import ./hangul
 import ./paper { Millimeters, Spot }
 import ./parser
+import ./passage
 import ./samples { Blocks, Sketches, Stretch }
 import ./viewer { Command, Square }
 
@@ -334,4 +335,14 @@ test "the studio style's numbers and arrowheads follow its strokes" {
     shown.expect_numbers()
     shown.expect_arrows(alignment: 0.98)
   }
+}
+
+test "the studio style's marks are numbered, and no arrowhead covers a dot" {
+  studio = parser.parse(studio_text)
+  (mark, arrowheads): (passage.Mark, Int) =
+    each((:period, 0), (:comma, 1), (:exclamation, 1), (:question, 1))
+  shown = printed(compiler.compile_sign(studio, :mark(mark)), studio.sizes)
+  shown.expect_numbers()
+  shown.expect_arrows(alignment: 0.98)
+  expect shown.arrows().size == arrowheads
 }

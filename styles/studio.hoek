@@ -164,11 +164,12 @@ letter ㅟ { draw ㅜ in 0,57 to 68,100   draw ㅣ in 60,0 to 100,100 }
 letter ㅢ { draw ㅡ in 0,54 to 68,100   draw ㅣ in 60,0 to 100,100 }
 
 # Marks, for copybooks. Each one's box is the whole block.
+# A dot ends where it begins, so that it gets no arrowhead, which would cover it.
 
-mark period { stroke 18,86 to 21,89 }
+mark period { stroke 20,88 to 20,88 }
 mark comma { stroke 18,80 via 27,88 to 13,100 }
-mark exclamation { stroke 50,4 to 50,68   stroke 49,88 to 51,90 }
+mark exclamation { stroke 50,4 to 50,68   stroke 50,88 to 50,88 }
 mark question {
   stroke 26,24 via 28,0 74,0 to 74,26 via 74,46 50,44 to 50,68
-  stroke 49,88 to 51,90
+  stroke 50,88 to 50,88
 }
