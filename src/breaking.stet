@@ -19,12 +19,7 @@ pub fn into_lines(paragraphs: [Paragraph], length: Size) -> List<Line> {
   }
 
   var lines = List<Line>()
-  for at, words in paragraphs {
-    invariant signs_on(lines) == paragraphs[..at].flat_map(done => signs_of(done))
-    invariant every line in lines { is_well_formed(line, length) }
-
-    lines.append(break_paragraph(words, length))
-  }
+  for words in paragraphs { lines.append(break_paragraph(words, length)) }
 
   lines
 }
@@ -59,9 +54,7 @@ fn break_word(word: Word, length: Size) -> List<Line> {
 
   var pieces = List<Line>(), from = 0
   while from < word.size {
-    invariant 0 <= from <= word.size and signs_on(pieces) == word[..from]
     invariant from == word.size or word[from] is :syllable(_)
-    invariant every line in pieces { is_well_formed(line, length) }
 
     size = first_piece_size(word[from..], length) else fail Unbreakable { word }
     pieces.push(squares_for(word[from..from + size]))

@@ -98,6 +98,8 @@ proof fn nesting_along_axis(
 
   spec length = high - low
   spec exact = length * (near * (whole - fraction) + far * fraction)
+
+  // Placing in turn rounds down once in the inner frame, and again in the outer one.
   spec inside = between(near, far, fraction)
   prove length * inside * whole <= exact <= length * (inside + 1) * whole
   prove in_turn * whole * whole <= exact < (in_turn + 2) * whole * whole
