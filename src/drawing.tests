@@ -100,6 +100,13 @@ test "blocks go down the picture, each with its rules beside it, and nothing ove
 data Model { square: Square, routes: List<List<Stretch>>, brush: F64 }
 
 fn printed(block: Block, sizes: Sizes) -> Model {
+  annotations = numbering.annotate(block.strokes.map(stroke => stroke.trace), sizes)
+  for arrow in annotations.filter_map(annotation => annotation.arrow) {
+    expect annotations.all(
+      other => (other.number_at - arrow.spot).length() > numbering.radius(sizes)
+    )
+  }
+
   square = viewer.pages(picture([block], sizes))[0].squares[0]
   routes = block.strokes.map(stroke => samples.stretches(stroke.trace, square.corner, sizes))
   Model { square, routes, brush: F64(sizes.brush) }
@@ -145,7 +152,11 @@ fn Model.expect_arrows(self, alignment: F64) {
   expect heads.size <= @routes.size
   for arrow in heads {
     expect @routes.any(route => @follows(arrow, route, alignment))
-    expect discs.all(disc => (disc.position() - arrow.center).length() > disc.length("r"))
+
+    // Both centers and the radius are rounded. `printed` tests this exactly, before they are.
+    expect discs.all(
+      disc => (disc.position() - arrow.center).length() > disc.length("r") - 4.0 * samples.rounding
+    )
   }
 
   // Only a dot, or a stroke that numbers cover, may go without one.
@@ -175,6 +186,15 @@ test "each arrowhead is on a stroke, and points the way that it runs" (
   sizes: ArrowSizes,
 ) {
   printed(samples.block(sketches), sizes).expect_arrows(alignment: 0.0)
+}
+
+test "an arrowhead may clear a number by less than positions are rounded" {
+  block = samples.block([
+    samples.Sketch { start: (5, 1), pieces: [:quadratic((0, 0), (0, 0))] },
+    samples.Sketch { start: (0, 0), pieces: [:cubic((6, 0), (0, 0), (0, 4))] },
+    samples.Sketch { start: (2, 0), pieces: [:cubic((3, 0), (1, 1), (10, 4)), :line((1, 7))] },
+  ])
+  printed(block, Sizes { brush: 0.61, square: 1.14 }).expect_arrows(alignment: 0.0)
 }
 
 test "an arrowhead points straight along a line, in any direction" {
