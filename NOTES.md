@@ -1,9 +1,11 @@
 # Notes
 
 ## Open questions about the spec
-- **What counts as a line break in a copybook's text?** Taken to be any of Unicode's: LF, CR, a vertical tab (a word processor's manual break), a form feed, U+0085, U+2028 and U+2029. A form feed begins a line and not a page. Separate arguments are words on one line.
+- **Should `--borrow` take a syllable that has a tie in my style?** Taken to be no, since that would hide the tie, against rule 3. The run stops and names the tied rules. That goes for every syllable that `check` finds a tie in, even one that also lacks a letter or a layout.
 
 ## Rules that must always hold
+In a borrowed block, the strokes, rules and boxes are those of the style that it's borrowed from. The brush is still mine.
+
 1. Every stroke that I defined for a syllable appears exactly once, in my order and my direction, and none of its letters is left out.
 2. The most specific variant that matches is the one that's drawn.
 3. If no variant is the most specific, I'm told which ones tie, and nothing is drawn on a guess.
@@ -13,16 +15,20 @@
 7. Read in order, a copybook's models are exactly my text. No syllable or mark is lost, repeated or moved at the end of a line or a page.
 8. Every model and gray square has my strokes, in my order and direction, at my brush's width.
 9. A copybook's plan shows exactly what its pages hold.
+10. Every block comes whole from one style, and its heading says so if it's borrowed.
+11. Borrowing never changes a syllable or a mark that my style can draw.
 
 ## Other rules
 - A variant is the most specific if it applies in only some of the cases in which each other matching variant does. Conditions aren't counted or ranked, and the order in the file never matters. So `vowel ㅗ` beats `vowel ㅗ ㅜ`, but `vowel ㅗ` against `final any` is a tie.
 - That includes cases in which the shape is never drawn. For ㅏ, `as vowel` against `final any` is a tie, though ㅏ is only ever a vowel.
-- A tie stops the output when one of its syllables meets it.
+- A tie stops the output when one of its syllables meets it. One in the `--borrow` style matters only to a syllable that has to be borrowed.
+- A syllable or a mark is borrowed if my style has no layout or rule for it, or one of its letters draws nothing. Borrowing never uses the other style's brush or square, though a mistake in those is still refused.
+- With `--borrow`, each reason that something can't be drawn begins with its style's file name. Mine come first.
 - The brush's width is a length in millimeters, so it also stays the same when the whole block is resized.
 - A block has no limit on its strokes, and `check` doesn't warn of many, though 1,000 take seconds to number and 4,000 over a minute.
 - Numbers and arrowheads have no least size. A number is 7% of its square, and an arrowhead is as long as the brush is wide. With a brush that's thick for its square, arrowheads may overlap or be lost to the numbers.
-- A style may leave letters out. Only the syllables that need them are refused, though `check` reports them and exits with 1. An unused rule is just a note.
-- If any syllable or mark can't be drawn, no output is written, and an existing file is kept. `--out` never overwrites the style, or a file of syllables that's given by `<`.
+- A style may leave letters out. Only the syllables that need them are refused or borrowed, though `check` reports them and exits with 1. An unused rule is just a note.
+- If any syllable or mark can't be drawn, no output is written, and an existing file is kept. `--out` never overwrites either style, or a file of syllables that's given by `<`.
 - A part or a letter that's drawn by another has to be defined, and no shape may be drawn inside itself, even by variants that never meet.
 - A condition always looks at the syllable's own letters. Inside ㄲ, the initial is ㄲ and not ㄱ.
 - A condition that no syllable can meet is a mistake, and so are two layouts with the same name, or two variants of one letter or part. A layout may have a part's name, since it's always shown as a layout.
@@ -36,6 +42,7 @@
 - A number sits on the first half of its stroke, as near the start as it can. If other numbers are in the way, or it would hide a whole stroke such as a dot, it goes beside it with a pointer to the stroke's start. It overlaps a number or hides a stroke only if there's no room nearby.
 - A stroke has no arrowhead if it's a dot or numbers cover it. Where it goes back over its own ink, the arrowhead follows the pass on the longer side of the turn.
 - A part or a layout may have a mark's name. `draw period` always means the part, and a part never stands in for a missing mark.
+- Any of Unicode's line breaks begins a line in a copybook: LF, CR, a vertical tab, a form feed, U+0085, U+2028 and U+2029. A form feed doesn't begin a page. Separate arguments are words on one line.
 - A copybook's rows begin at the left margin, and its first set of columns touches the right one. Sets touch each other, and the room after a page's last set isn't ruled.
 - The key begins on a new page. A mark's entry reads `! (mark) · 1–2: exclamation`.
-- A copybook with several faults is refused for the first of these: the style, the sizes, a set that doesn't fit the page, the spelling, all that can't be drawn, and a syllable whose marks don't fit a line.
+- A copybook with several faults is refused for the first of these: the style, the `--borrow` style, the sizes, a set that doesn't fit the page, the spelling, all that can't be drawn, and a syllable whose marks don't fit a line.
