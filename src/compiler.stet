@@ -12,7 +12,12 @@ pub data Stroke {
 }
 
 // The strokes are in writing order, and are measured within the block. A mark has no layout.
-pub data Block { sign: Sign, layout: Source?, strokes: List<Stroke> }
+pub data Block {
+  sign: Sign,
+  layout: Source?,
+  strokes: List<Stroke>,
+  is_borrowed: Bool = false,  // whether its rules are from a second style, and not the teacher's
+}
 
 // What a rule is needed for.
 pub type Subject = layout | shape(Text) | mark(Mark)

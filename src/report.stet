@@ -33,12 +33,14 @@ pub fn legend(block: Block) -> List<Text> {
 }
 
 fn heading(block: Block, name_of: fn(Source) -> Text) -> Text {
-  title: Text = match block.sign {
+  var text: Text = match block.sign {
     :syllable(syllable) => "{syllable.composed()} ({syllable.spelling()})"
     :mark(mark) => "{mark.char} (mark)"
   }
 
-  if block.layout is some(layout) { "{title}, layout {name_of(layout)}" } else { title }
+  if block.layout is some(layout) { text.add(", layout {name_of(layout)}") }
+  if block.is_borrowed { text.add(", borrowed") }
+  text
 }
 
 pub fn trail(stroke: Stroke) -> Text { stroke.sources.map(cite).join(" > ") }

@@ -52,3 +52,13 @@ test "a mark's legend names its rule" {
   expect legend(compiler.compile_sign(style, :mark(:exclamation)))
     == ["! (mark)", "1–2: exclamation"]
 }
+
+test "a borrowed block's heading says so, and its other lines are the same" {
+  own = block_of([(:vowel, [:stem])])
+  borrowed = Block { ..own, is_borrowed: true }
+  expect legend(borrowed) == ["한 (ㅎㅏㄴ), layout stacked, borrowed", "1: stem"]
+  expect explanation(borrowed)
+    == "한 (ㅎㅏㄴ), layout stacked (line 7), borrowed\n   1  vowel    stem (line 1)\n"
+  expect legend(Block { ..borrowed, sign: :mark(:exclamation), layout: none })[0]
+    == "! (mark), borrowed"
+}
