@@ -2,19 +2,30 @@
 import ./compiler { Block, Problem }
 import ./passage { Sign }
 import ./style { Style }
+import ./survey
 
 // Why a sign has no block. The lender has no problem if it could draw the sign, or there isn't one.
 pub data Refusal { own: Problem, lender: Problem? }
 
 pub fn block_for(own: Style, lender: Style?, sign: Sign) -> Block {
-  compiler.compile_sign(own, sign) catch problem {
-    other = lender else fail Refusal { own: problem, lender: none }
-    block = compiler.compile_sign(other, sign) catch second {
-      fail Refusal { own: problem, lender: second }
+  compiler.compile_sign(own, sign) catch first_problem {
+    other = lender else fail Refusal { own: first_problem, lender: none }
+    problem = tie_behind(first_problem, own, sign) else first_problem
+    block = compiler.compile_sign(other, sign) catch other_problem {
+      fail Refusal { own: problem, lender: other_problem }
     }
 
     // A tie isn't a gap. She has rules for this syllable, and has to be told that they clash.
     if problem is :tie(_, _) { fail Refusal { own: problem, lender: none } }
     Block { ..block, is_borrowed: true }
+  }
+}
+
+// The compiler stops at a syllable's first problem, so a gap there may hide a tie further on.
+fn tie_behind(problem: Problem, style: Style, sign: Sign) -> Problem? {
+  if problem is not :tie(_, _) and sign is :syllable(syllable) {
+    survey.first_tie(style, syllable)
+  } else {
+    none
   }
 }

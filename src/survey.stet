@@ -23,15 +23,7 @@ type Search { problems: Problems = Map(), reached: Set<RuleId> = Set() }
 pub fn survey(style: Style) -> Survey {
   syllables = hangul.all_syllables()
   var search = Search {}
-  for syllable in syllables {
-    _ = search.candidates(style.layouts, :layout, compiler.layout_context(syllable))
-    for place in Place.all {
-      if syllable.letter(place) is some(letter) {
-        var visited = Map<Text, Bool>()
-        _ = search.visit(style, "{letter}", Context { syllable, place }, edit visited)
-      }
-    }
-  }
+  for syllable in syllables { search.visit_syllable(style, syllable) }
 
   var undrawable = Set<Sign>()
   for _, blocked in search.problems { undrawable.extend(blocked) }
@@ -40,6 +32,23 @@ pub fn survey(style: Style) -> Survey {
     drawable_count: syllables.size - undrawable.size,
     problems: search.problems,
     unused: all_rules(style).filter(rule => not search.reached.has(rule)),
+  }
+}
+
+// Returns the first tie that a syllable meets, even behind another problem.
+pub fn first_tie(style: Style, syllable: Syllable) -> Problem? {
+  var search = Search {}
+  search.visit_syllable(style, syllable)
+  search.problems.keys().first_where(problem => problem is :tie(_, _))
+}
+
+fn Search.visit_syllable(edit self, style: Style, syllable: Syllable) {
+  _ = @candidates(style.layouts, :layout, compiler.layout_context(syllable))
+  for place in Place.all {
+    if syllable.letter(place) is some(letter) {
+      var visited = Map<Text, Bool>()
+      _ = @visit(style, "{letter}", Context { syllable, place }, edit visited)
+    }
   }
 }
 
