@@ -1,6 +1,7 @@
 // Decides which style draws a sign: the teacher's own, or a second one that fills its gaps.
 import ./compiler { Block, Problem }
 import ./passage { Sign }
+import ./report { Problems }
 import ./style { Style }
 import ./survey
 
@@ -28,4 +29,25 @@ fn tie_behind(problem: Problem, style: Style, sign: Sign) -> Problem? {
   } else {
     none
   }
+}
+
+// Gives each style's reasons. The files are only named if there are two to tell apart.
+pub fn describe(refusals: Map<Sign, Refusal>, own_file: Str, lender_file: Str?) -> Text {
+  var own: Problems = Map(), lender: Problems = Map()
+  for sign, refusal in refusals {
+    own.get_or_insert(refusal.own, []).push(sign)
+    if refusal.lender is some(problem) { lender.get_or_insert(problem, []).push(sign) }
+  }
+
+  if lender_file is none { return report.describe_problems(own) }
+  var text = report.describe_problems(own, own_file)
+  if not lender.is_empty() {
+    text.add("\n{report.describe_problems(lender, lender_file)}")
+  }
+
+  if own.any((problem, _) => problem is :tie(_, _)) {
+    text.add("\nA syllable with a tie in {own_file} isn't borrowed.")
+  }
+
+  text
 }

@@ -1,4 +1,3 @@
-import ./hangul
 import ./parser
 
 const small = `layout open when final none { draw initial  draw vowel }  part later {}`

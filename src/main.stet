@@ -1,6 +1,7 @@
 // The command line. Only this module touches files and streams.
 import cli
 import io
+import ./borrowing { Refusal }
 import ./compiler { Block }
 import ./copybook { Copybook }
 import ./drawing
@@ -18,16 +19,25 @@ import ./survey
 // Turns Korean syllables into brush strokes, in the style that a file defines. Write syllables as
 // ㅎㅏㄴ or 한. If none are given, they're read from standard input.
 type Command =
-  | sheet(style: cli.File, syllables: List<Text>, Output)  // make A4 practice pages, as HTML
-  | copybook(style: cli.File, text: List<Text>, Output, Practice)  // set a whole text on A4 pages
-  | draw(style: cli.File, syllables: List<Text>, Output)  // draw the numbered strokes as SVG
-  | explain(style: cli.File, syllables: List<Text>)  // list the rules behind each stroke
-  | check(style: cli.File)  // try every syllable, and report ties, gaps and unused rules
+  // make A4 practice pages, as HTML
+  | sheet(style: cli.File, syllables: List<Text>, Output, Borrow)
+  // set a whole text on A4 pages
+  | copybook(style: cli.File, text: List<Text>, Output, Borrow, Practice)
+  // draw the numbered strokes as SVG
+  | draw(style: cli.File, syllables: List<Text>, Output, Borrow)
+  // list the rules behind each stroke
+  | explain(style: cli.File, syllables: List<Text>, Borrow)
+  // try every syllable, and report ties, gaps and unused rules
+  | check(style: cli.File)
 
 data Output {
   out: cli.File?,        // write to this file, and not to standard output
   brush: Millimeters?,   // the brush's width, in place of the style's
   square: Millimeters?,  // the side of each square, in place of the style's
+}
+
+data Borrow {
+  from: cli.File?,  // take what the style can't draw yet from this second style
 }
 
 data Practice {
@@ -39,6 +49,7 @@ data Practice {
 
 Command is cli.Cli
 Practice is cli.Cli
+Borrow is cli.Cli { from as "--borrow FILE" }
 
 Output is cli.Cli {
   out as "-o --out FILE", brush as "--brush MM", square as "--square MM"
@@ -52,6 +63,16 @@ fn read_style(file: cli.File) -> Style {
   parser.parse(text) catch e {
     fail Failure.mistake("{file.text()}:{e.line}:{e.column}: {e.message}")
   }
+}
+
+// The teacher's own style, and any that she borrows from.
+type Styles { own: StyleFile, lender: StyleFile? }
+type StyleFile { file: cli.File, style: Style }
+
+fn read_styles(file: cli.File, borrow: Borrow) -> Styles {
+  own = StyleFile { file, style: read_style(file) }
+  other = borrow.from else return Styles { own, lender: none }
+  Styles { own, lender: StyleFile { file: other, style: read_style(other) } }
 }
 
 // The text to draw, and the file that it came from if standard input is one.
@@ -80,38 +101,45 @@ fn Lesson.syllables(self) -> List<Sign> {
 }
 
 // Returns a block for every sign, or fails with the problems of all that can't be drawn.
-fn compile_all(style: Style, signs: [Sign]) -> List<Block> {
+fn compile_all(styles: Styles, signs: [Sign]) -> List<Block> {
   claim if succeeds {
     result.size == signs.size and every at in 0..signs.size {
-      compiler.compile_sign(style, signs[at]) returns block and block == result[at]
+      borrowing.block_for(styles.own.style, styles.lender?.style, signs[at]) returns block
+        and block == result[at]
     }
   }
 
   claim if fails {
-    any sign in signs { not compiler.compile_sign(style, sign) returns _ }
+    any sign in signs {
+      not borrowing.block_for(styles.own.style, styles.lender?.style, sign) returns _
+    }
   }
 
-  var blocks = List<Block>(), problems: report.Problems = Map()
+  own = styles.own.style
+  lender = styles.lender?.style
+  var blocks = List<Block>(), refusals = Map<Sign, Refusal>()
   for at, sign in signs {
-    invariant if problems.is_empty() {
+    invariant if refusals.is_empty() {
       blocks.size == at and every done in 0..at {
-        compiler.compile_sign(style, signs[done]) returns block and block == blocks[done]
+        borrowing.block_for(own, lender, signs[done]) returns block and block == blocks[done]
       }
     }
 
-    invariant problems.is_empty()
-      or any done in signs { not compiler.compile_sign(style, done) returns _ }
+    invariant refusals.is_empty()
+      or any done in signs { not borrowing.block_for(own, lender, done) returns _ }
 
-    block = compiler.compile_sign(style, sign) catch problem {
-      problems.get_or_insert(problem, []).push_unique(sign)
+    block = borrowing.block_for(own, lender, sign) catch refusal {
+      refusals[sign] = refusal
       continue
     }
 
     blocks.push(block)
   }
 
-  if not problems.is_empty() { fail Failure.mistake(report.describe_problems(problems)) }
-  blocks
+  if refusals.is_empty() { return blocks }
+  fail Failure.mistake(
+    borrowing.describe(refusals, styles.own.file.text(), styles.lender?.file.text())
+  )
 }
 
 fn print(text: Str) {
@@ -122,16 +150,14 @@ fn Output.sizes(self, style: Style) -> Sizes {
   style.sizes.changed(@brush, @square) catch e { fail Failure.cannot_start(e.reason) }
 }
 
-fn render(file: cli.File, syllables: [Text], output: Output, renderer: fn([Block], Sizes) -> Text) {
-  style = read_style(file)
-  sizes = output.sizes(style)
+fn render(styles: Styles, syllables: [Text], output: Output, renderer: fn([Block], Sizes) -> Text) {
+  sizes = output.sizes(styles.own.style)
   lesson = read_lesson(syllables)
-  write(renderer(compile_all(style, lesson.syllables()), sizes), output, file, lesson)
+  write(renderer(compile_all(styles, lesson.syllables()), sizes), output, styles, lesson)
 }
 
-fn make_copybook(file: cli.File, text: [Text], output: Output, practice: Practice) {
-  style = read_style(file)
-  sizes = output.sizes(style)
+fn make_copybook(styles: Styles, text: [Text], output: Output, practice: Practice) {
+  sizes = output.sizes(styles.own.style)
   ruling = Ruling { sizes, traced: practice.trace, blank: practice.blank, is_down: practice.down }
   if ruling.sets_per_page() == 0 {
     fail Failure.cannot_start(
@@ -142,7 +168,7 @@ fn make_copybook(file: cli.File, text: [Text], output: Output, practice: Practic
   // A plan goes through all of this too, so that it refuses whatever the pages would.
   lesson = read_lesson(text)
   paragraphs = lesson.read_by(passage.read)
-  blocks = compile_all(style, passage.distinct_signs(paragraphs))
+  blocks = compile_all(styles, passage.distinct_signs(paragraphs))
   book = Copybook(paragraphs, ruling) catch e {
     word = e.word.map(sign => "{sign.char()}").join("")
     room = ruling.squares_per_line().with_noun("square", "squares")
@@ -151,14 +177,12 @@ fn make_copybook(file: cli.File, text: [Text], output: Output, practice: Practic
     )
   }
 
-  write(if practice.plan { book.plan() } else { book.document(blocks) }, output, file, lesson)
+  write(if practice.plan { book.plan() } else { book.document(blocks) }, output, styles, lesson)
 }
 
-fn write(text: Str, output: Output, style_file: cli.File, lesson: Lesson) {
+fn write(text: Str, output: Output, styles: Styles, lesson: Lesson) {
   out = output.out?.path() else return print(text)
-  input = input_at(out, style_file.path(), lesson) catch e {
-    fail Failure.write_failed(e.unquoted())
-  }
+  input = input_at(out, styles, lesson) catch e { fail Failure.write_failed(e.unquoted()) }
 
   if input is some(name) {
     fail Failure.cannot_start("--out would overwrite the {name}")
@@ -168,20 +192,28 @@ fn write(text: Str, output: Output, style_file: cli.File, lesson: Lesson) {
 }
 
 // Says which of the run's inputs a path leads to, if any.
-fn input_at(path: Path, style_path: Path, lesson: Lesson) -> Text? {
-  if io.is_same_file(path, style_path) { return "style" }
+fn input_at(path: Path, styles: Styles, lesson: Lesson) -> Text? {
+  if io.is_same_file(path, styles.own.file.path()) { return "style" }
+  if styles.lender is some(lender) and io.is_same_file(path, lender.file.path()) {
+    return "style to borrow from"
+  }
+
   lesson_file = try lesson.file
   if (try io.stat(path)).is_same_file(lesson_file) { "syllables" } else { none }
 }
 
 // Returns the exit code.
 fn run(command: Command) -> u8 {
-  // Every stroke is inked with the brush that was asked for, or else the style's.
+  // Every stroke is inked with the brush that was asked for, or else that of her own style.
   claim before ink.strokes(_, _, sizes) {
-    command is :sheet(_, _, output) | :draw(_, _, output) | :copybook(_, _, output, _)
-      and last read_style returned style
-      and sizes.brush == (output.brush else style.sizes.brush)
-      and sizes.square == (output.square else style.sizes.square)
+    command is :sheet(file, _, output, _)
+        | :draw(file, _, output, _)
+        | :copybook(file, _, output, _, _)
+      and any read_style(opened) returned style {
+        identical(opened, file)
+          and sizes.brush == (output.brush else style.sizes.brush)
+          and sizes.square == (output.square else style.sizes.square)
+      }
   }
 
   // Nothing is drawn on a guess, and no file is touched unless every syllable has its block.
@@ -197,11 +229,14 @@ fn run(command: Command) -> u8 {
   ]
 
   match command {
-    :sheet(file, syllables, output) => render(file, syllables, output, sheet.document)
-    :copybook(file, text, output, practice) => make_copybook(file, text, output, practice)
-    :draw(file, syllables, output) => render(file, syllables, output, drawing.picture)
-    :explain(file, syllables) => {
-      blocks = compile_all(read_style(file), read_lesson(syllables).syllables())
+    :sheet(file, syllables, output, borrow) =>
+      render(read_styles(file, borrow), syllables, output, sheet.document)
+    :copybook(file, text, output, borrow, practice) =>
+      make_copybook(read_styles(file, borrow), text, output, practice)
+    :draw(file, syllables, output, borrow) =>
+      render(read_styles(file, borrow), syllables, output, drawing.picture)
+    :explain(file, syllables, borrow) => {
+      blocks = compile_all(read_styles(file, borrow), read_lesson(syllables).syllables())
       print(blocks.map(report.explanation).join("\n"))
     }
     :check(file) => {

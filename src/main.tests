@@ -318,3 +318,173 @@ test "the other commands refuse punctuation, and check says nothing of marks" wi
     expect run_command("check marked") == run_command("check unmarked")
   })
 }
+
+const my_style = """
+  square 45 mm
+  layout open when final none \{ across \{ 1: draw initial   1: draw vowel } }
+  part stem \{ stroke 50,0 to 50,100 }
+  part later \{ }
+  letter ㄱ \{ stroke 0,10 to 80,10 to 80,90 }
+  letter ㄷ wide when vowel ㅏ \{ stroke 10,10 to 90,10   stroke 10,10 to 10,90 to 90,90 }
+  letter ㅅ \{ draw later }
+  letter ㅣ \{ draw stem }
+  letter ㅏ \{ draw stem   stroke 50,50 to 100,50 }
+  letter ㅓ \{ stroke 0,50 to 50,50   draw stem }
+
+  """
+
+const other_style = """
+  brush 5 mm
+  square 60 mm
+  layout side when final none \{ across \{ 3: draw initial   2: draw vowel } }
+  layout stack when final any \{ down \{ 2: across \{ 1: draw initial   1: draw vowel }   1: draw final } }
+  part stem \{ stroke 30,0 to 50,10   stroke 50,10 to 50,100 }
+  letter ㄱ \{ stroke 0,0 to 100,0 to 100,100 }
+  letter ㄱ flat when as final \{ stroke 0,20 to 100,20 to 100,80 }
+  letter ㄴ \{ stroke 0,0 to 0,100 to 100,100 }
+  letter ㄷ \{ stroke 0,0 to 100,0   draw ㄴ }
+  letter ㅅ \{ stroke 50,0 to 0,100   stroke 40,40 to 100,100 }
+  letter ㅣ \{ draw stem }
+  letter ㅏ \{ draw stem   stroke 50,40 to 100,40 }
+  mark exclamation \{ stroke 50,0 to 50,70   stroke 50,90 to 50,90 }
+
+  """
+
+fn with_two_styles(scene: fn()) {
+  files: [(Str, [u8])] = [("mine.hoek", my_style), ("other.hoek", other_style)]
+  scenarios.run(main, autostart: false, files: files, scene)
+}
+
+test "a borrowed syllable has the other style's rules, and its neighbors have mine" with scenarios {
+  stdout = """
+    가 (ㄱㅏ), layout open (line 2)
+       1  initial  ㄱ (line 5)
+       2  vowel    ㅏ (line 9) > stem (line 3)
+       3  vowel    ㅏ (line 9)
+
+    나 (ㄴㅏ), layout side (line 3), borrowed
+       1  initial  ㄴ (line 8)
+       2  vowel    ㅏ (line 12) > stem (line 5)
+       3  vowel    ㅏ (line 12) > stem (line 5)
+       4  vowel    ㅏ (line 12)
+
+    거 (ㄱㅓ), layout open (line 2)
+       1  initial  ㄱ (line 5)
+       2  vowel    ㅓ (line 10)
+       3  vowel    ㅓ (line 10) > stem (line 3)
+
+    """
+  with_two_styles(() => {
+    expect run_command("explain mine.hoek 가 ㄴㅏ 거 --borrow other.hoek")
+      == CommandResult { stdout }
+  })
+}
+
+test "a syllable with no variant, no layout or a blank letter is borrowed whole" with scenarios {
+  stdout = """
+    다 (ㄷㅏ), layout open (line 2)
+       1  initial  ㄷ wide (line 6)
+       2  initial  ㄷ wide (line 6)
+       3  vowel    ㅏ (line 9) > stem (line 3)
+       4  vowel    ㅏ (line 9)
+
+    디 (ㄷㅣ), layout side (line 3), borrowed
+       1  initial  ㄷ (line 9)
+       2  initial  ㄷ (line 9) > ㄴ (line 8)
+       3  vowel    ㅣ (line 11) > stem (line 5)
+       4  vowel    ㅣ (line 11) > stem (line 5)
+
+    각 (ㄱㅏㄱ), layout stack (line 4), borrowed
+       1  initial  ㄱ (line 6)
+       2  vowel    ㅏ (line 12) > stem (line 5)
+       3  vowel    ㅏ (line 12) > stem (line 5)
+       4  vowel    ㅏ (line 12)
+       5  final    ㄱ flat (line 7)
+
+    시 (ㅅㅣ), layout side (line 3), borrowed
+       1  initial  ㅅ (line 10)
+       2  initial  ㅅ (line 10)
+       3  vowel    ㅣ (line 11) > stem (line 5)
+       4  vowel    ㅣ (line 11) > stem (line 5)
+
+    """
+  with_two_styles(() => {
+    expect run_command("explain mine.hoek 다디각시 --borrow other.hoek") == CommandResult { stdout }
+  })
+}
+
+test "a plan is ruled by my square, and doesn't show what's borrowed" with scenarios {
+  command = "copybook mine.hoek --borrow other.hoek --blank 0 --plan"
+  with_two_styles(() => {
+    expect run_command(command, input: "가나다! 거 각\n시다\n")
+      == CommandResult { stdout: "page 1\n가나다!\n거_각\npage 2\n시다\n" }
+  })
+}
+
+test "if neither style can draw it, each one's reason is given with its file" with scenarios {
+  stderr = """
+    mine.hoek: can't draw 너: no rule for ㄴ applies
+    mine.hoek: can't draw 걱 먹: no layout applies
+    other.hoek: can't draw 너 걱: no rule for ㅓ applies
+    other.hoek: can't draw 먹: no rule for ㅁ applies
+
+    """
+  command = each("sheet", "copybook", "copybook --plan", "draw", "explain")
+  with_two_styles(() => {
+    expect run_command("{command} mine.hoek 가 너 나 걱 먹 너 --borrow other.hoek")
+      == CommandResult { exit_code: 1, stderr }
+  })
+}
+
+test "the other style is read right after mine, even if nothing is borrowed" with scenarios {
+  command = each("sheet", "copybook", "draw", "explain")
+  with_two_styles(() => {
+    write_file("broken.hoek", "letter ㄴ \{ stroke 0,0 to 0,101 }\n")
+    broken = run_command("{command} mine.hoek 가 --borrow broken.hoek")
+    expect broken.exit_code == 1 and broken.stderr.starts_with("broken.hoek:1:")
+    expect broken == run_command("{command} broken.hoek 가")
+    expect run_command("{command} mine.hoek 가 --borrow absent.hoek")
+      == CommandResult { exit_code: 2, stderr: "absent.hoek: no such file or folder\n" }
+
+    expect run_command("{command} broken.hoek 가 --borrow absent.hoek") == broken
+    expect run_command("{command} mine.hoek x --borrow broken.hoek") == broken
+    if command != "explain" {
+      expect run_command("{command} mine.hoek 가 --brush 45 --borrow broken.hoek") == broken
+    }
+  })
+}
+
+test "--out doesn't overwrite the other style, even if nothing is borrowed" with scenarios {
+  command = "{each("sheet", "copybook", "draw")} mine.hoek {each("나", "가")} --borrow other.hoek"
+  with_two_styles(() => {
+    expect run_command("{command} -o other.hoek")
+      == CommandResult { exit_code: 2, stderr: "--out would overwrite the style to borrow from\n" }
+    expect run_command("{command} -o mine.hoek")
+      == CommandResult { exit_code: 2, stderr: "--out would overwrite the style\n" }
+    expect read_file("other.hoek") == other_style and read_file("mine.hoek") == my_style
+  })
+}
+
+test "a tie in my style stops the run, though the other style could draw it" with scenarios {
+  stderr = "small: {tie_message}A syllable with a tie in small isn't borrowed.\n"
+  with_tool(() => {
+    write_file("studio", studio_text)
+    write_file("out", "last week's")
+    for command in ["sheet -o out", "copybook -o out", "copybook --plan", "draw", "explain"] {
+      expect run_command("{command} small 가나거 --borrow studio")
+        == CommandResult { exit_code: 1, stderr }
+      expect run_command("{command} small 가나걱 --borrow studio")
+        == CommandResult { exit_code: 1, stderr: stderr.replace("거", "걱") }
+    }
+
+    expect read_file("out") == "last week's"
+    expect run_command("explain small 가나각 --borrow studio").exit_code == 0
+  })
+}
+
+test "check doesn't borrow" with scenarios {
+  with_two_styles(() => {
+    refused = run_command("check mine.hoek --borrow other.hoek")
+    expect refused.exit_code == 2 and refused.stdout == ""
+  })
+}

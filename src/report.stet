@@ -47,8 +47,12 @@ pub fn trail(stroke: Stroke) -> Text { stroke.sources.map(cite).join(" > ") }
 
 pub fn cite(source: Source) -> Text { "{source.name} (line {source.line})" }
 
-pub fn describe_problems(problems: Problems) -> Text {
-  problems.map((problem, signs) => "can't draw {examples(signs)}: {describe(problem)}").join("\n")
+// `file` says which style has these problems, where there's more than one.
+pub fn describe_problems(problems: Problems, file: Str? = none) -> Text {
+  prefix: Text = if file is some(name) { "{name}: " } else { "" }
+  problems
+    .map((problem, signs) => "{prefix}can't draw {examples(signs)}: {describe(problem)}")
+    .join("\n")
 }
 
 fn examples(signs: [Sign]) -> Text {
