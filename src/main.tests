@@ -488,3 +488,55 @@ test "check doesn't borrow" with scenarios {
     expect refused.exit_code == 2 and refused.stdout == ""
   })
 }
+
+// Returns each block's ink, with its width and its strokes' rules, in the order that it's drawn.
+fn inks(command: Str) -> List<Text> {
+  drawn = run_command(command)
+  expect drawn.exit_code == 0
+  drawn.stdout.split_text("<g class=\"").list()[1..].map(group => Text(group.cut_text("</g>").0))
+}
+
+test "each style's blocks are inked as it would ink them, with my brush and square" with scenarios {
+  command = each("sheet", "draw", "copybook --trace 0 --blank 0")
+  (options, sizes): (Text, Text) = each(
+    ("", " --brush 2.4 --square 45"),
+    (" --brush 1.25", " --brush 1.25 --square 45"),
+    (" --square 30", " --brush 2.4 --square 30"),
+  )
+  with_two_styles(() => {
+    expect inks("{command} mine.hoek 가나거각 --borrow other.hoek{options}")
+      == inks("{command} mine.hoek 가{options}")
+        + inks("{command} other.hoek 나{sizes}")
+        + inks("{command} mine.hoek 거{options}")
+        + inks("{command} other.hoek 각{sizes}")
+  })
+}
+
+test "captions, pictures and the key say which blocks are borrowed" with scenarios {
+  with_two_styles(() => {
+    picture = run_command("draw mine.hoek 가나 --borrow other.hoek").stdout
+    expect picture.contains(">가 (ㄱㅏ), layout open<")
+    expect picture.contains(">나 (ㄴㅏ), layout side, borrowed<")
+
+    sheet = run_command("sheet mine.hoek 가나 --borrow other.hoek").stdout
+    book = run_command("copybook mine.hoek 가나!나 --borrow other.hoek").stdout
+    for pages in [sheet, book] {
+      expect pages.contains(">가 (ㄱㅏ), layout open · 1: ㄱ · ")
+      expect pages.contains(">나 (ㄴㅏ), layout side, borrowed · 1: ㄴ · ")
+    }
+
+    expect book.contains(">! (mark), borrowed · 1–2: exclamation<")
+    expect [picture, sheet, book].map(text => text.count("borrowed")) == [1, 1, 2]
+  })
+}
+
+test "--borrow changes nothing if my style can draw it all" with scenarios {
+  command = each("sheet", "copybook", "draw", "explain")
+  with_two_styles(() => {
+    alone = run_command("{command} mine.hoek 가다거")
+    expect alone.exit_code == 0
+    for file in ["other.hoek", "mine.hoek"] {
+      expect run_command("{command} mine.hoek 가다거 --borrow {file}") == alone
+    }
+  })
+}

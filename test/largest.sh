@@ -46,6 +46,20 @@ expect_count drawn 'class="model"' $((11172 + 11172 / 3))
 expect_count drawn '<rect width="20"' $(($(grep -vc '^page' plan) * 3 * 13))
 [ "$(grep -v '^page' plan | tr -d '_!\n')" = "$(awk '/, layout / { printf "%s", $1 }' explained)" ]
 
+# This style has no marks, and only has ㅏ (and so ㅘ) after ㄱ. It borrows just what it lacks.
+sed -e 's/^letter ㅏ /&early when initial ㄱ /' -e 's/^mark /part /' "$studio" > partial.hoek
+lacking=$((18 * 2 * 28))
+"$PROGRAM" explain partial.hoek --borrow "$studio" < syllables > borrowed
+expect_count borrowed ', borrowed' $lacking
+sed -e 's/, borrowed$//' -e 's/ㅏ early/ㅏ/' borrowed | cmp - explained
+for command in draw sheet; do
+  "$PROGRAM" $command partial.hoek --borrow "$studio" -o drawn < syllables
+  expect_count drawn ', borrowed' $lacking
+  expect_count drawn '<circle' "$strokes"
+done
+"$PROGRAM" copybook partial.hoek --borrow "$studio" -o drawn < words
+expect_count drawn ', borrowed' $((lacking + 1))
+
 # The smallest squares, in the largest set.
 "$PROGRAM" copybook "$studio" 가. --square 0.02 --brush 0.01 --trace 9 --blank 9 --down -o drawn
 expect_count drawn '<rect width="0.02"' $((13200 * 19))
@@ -62,5 +76,7 @@ awk 'BEGIN {
 }' > deep.hoek
 "$PROGRAM" sheet deep.hoek 이 -o drawn
 expect_count drawn '<circle' 2
+"$PROGRAM" sheet deep.hoek 인 --borrow "$studio" -o drawn
+expect_count drawn ', borrowed' 1
 "$PROGRAM" check deep.hoek > checked || [ $? = 1 ]
 expect_count checked '1 of 11,172' 1

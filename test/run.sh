@@ -41,14 +41,21 @@ expect_exit 2 "$PROGRAM" sheet small.hoek -o lesson < lesson
 expect_text err '--out would overwrite the syllables'
 expect_text lesson 니
 
+# The style to borrow from can be in another folder.
+studio=$(dirname "$0")/../styles/studio.hoek
+expect_exit 0 "$PROGRAM" explain small.hoek 기 --borrow "$studio"
+expect_text out ', borrowed'
+cp "$studio" other.hoek
+
 # No command overwrites a file that it reads, by whatever name, and any other file is replaced.
 for command in sheet draw copybook; do
-  for input in small.hoek lesson; do
+  for input in small.hoek other.hoek lesson; do
+    borrow=$([ $input != other.hoek ] || echo --borrow other.hoek)
     cp $input before
     ln -sf $input soft
     ln -f $input hard
     for name in $input ./$input "$PWD/$input" soft hard; do
-      expect_exit 2 "$PROGRAM" $command small.hoek -o "$name" < lesson
+      expect_exit 2 "$PROGRAM" $command small.hoek $borrow -o "$name" < lesson
       expect_text err '--out would overwrite'
       cmp before "$name"
     done
