@@ -9,6 +9,35 @@ import ./survey
 pub data Refusal { own: Problem, lender: Problem? }
 
 pub fn block_for(own: Style, lender: Style?, sign: Sign) -> Block {
+  // Borrowing never changes what her style can draw.
+  claim if compiler.compile_sign(own, sign) returns block { succeeds and result == block }
+
+  // A block is all from one style, and says which.
+  claim if succeeds and not result.is_borrowed {
+    compiler.compile_sign(own, sign) returns block and result == block
+  }
+
+  claim if succeeds and result.is_borrowed {
+    lender is some(other)
+      and compiler.compile_sign(other, sign) returns block
+      and result == Block { ..block, is_borrowed: true }
+      and not compiler.compile_sign(own, sign) returns _
+  }
+
+  // A tie is never passed over, and is the reason that she's given.
+  claim if compiler.compile_sign(own, sign) fails Problem(problem) and problem is :tie(_, _) {
+    fails Refusal(refusal) and refusal.own == problem
+  }
+
+  // Only a tie keeps her from borrowing what the lender can draw.
+  claim if fails Refusal(refusal) and lender is some(other) {
+    if compiler.compile_sign(other, sign) fails Problem(problem) {
+      refusal.lender == problem
+    } else {
+      refusal.lender is none and refusal.own is :tie(_, _)
+    }
+  }
+
   compiler.compile_sign(own, sign) catch first_problem {
     other = lender else fail Refusal { own: first_problem, lender: none }
     problem = tie_behind(first_problem, own, sign) else first_problem

@@ -36,7 +36,7 @@ pub fn layout_context(syllable: Syllable) -> Context {
 }
 
 pub fn compile_sign(style: Style, sign: Sign) -> Block {
-  claim if succeeds { result.sign == sign }
+  claim if succeeds { result.sign == sign and not result.is_borrowed }
 
   // The claims on a whole run call this too, so they can't catch a slip in it.
   claim if sign is :syllable(syllable) {

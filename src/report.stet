@@ -33,6 +33,8 @@ pub fn legend(block: Block) -> List<Text> {
 }
 
 fn heading(block: Block, name_of: fn(Source) -> Text) -> Text {
+  claim if block.is_borrowed { result.ends_with(", borrowed") }
+
   var text: Text = match block.sign {
     :syllable(syllable) => "{syllable.composed()} ({syllable.spelling()})"
     :mark(mark) => "{mark.char} (mark)"
