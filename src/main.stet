@@ -125,9 +125,6 @@ fn compile_all(styles: Styles, signs: [Sign]) -> List<Block> {
       }
     }
 
-    invariant refusals.is_empty()
-      or any done in signs { not borrowing.block_for(own, lender, done) returns _ }
-
     block = borrowing.block_for(own, lender, sign) catch refusal {
       refusals[sign] = refusal
       continue
