@@ -41,6 +41,11 @@ expect_exit 2 "$PROGRAM" sheet small.hoek -o lesson < lesson
 expect_text err '--out would overwrite the syllables'
 expect_text lesson 니
 
+# A script may take a lesson's title first.
+printf 'Lesson 1\n니\n' > titled
+{ read -r title; expect_exit 2 "$PROGRAM" sheet small.hoek -o titled; } < titled
+expect_text titled 'Lesson 1'
+
 # The style to borrow from can be in another folder.
 studio=$(dirname "$0")/../styles/studio.hoek
 expect_exit 0 "$PROGRAM" explain small.hoek 기 --borrow "$studio"
