@@ -17,6 +17,7 @@ In a borrowed block, the strokes, rules and boxes are those of the style that it
 9. A copybook's plan shows exactly what its pages hold.
 10. Every block comes whole from one style, and its heading says so if it's borrowed.
 11. Borrowing never changes a syllable or a mark that my style can draw.
+12. `--out` never overwrites a style that I named, or a file that I gave as standard input.
 
 ## Other rules
 - A variant is the most specific if it applies in only some of the cases in which each other matching variant does. Conditions aren't counted or ranked, and the order in the file never matters. So `vowel ㅗ` beats `vowel ㅗ ㅜ`, but `vowel ㅗ` against `final any` is a tie.
@@ -28,7 +29,8 @@ In a borrowed block, the strokes, rules and boxes are those of the style that it
 - A block has no limit on its strokes, and `check` doesn't warn of many, though 1,000 take seconds to number and 4,000 over a minute.
 - Numbers and arrowheads have no least size. A number is 7% of its square, and an arrowhead is as long as the brush is wide. With a brush that's thick for its square, arrowheads may overlap or be lost to the numbers.
 - A style may leave letters out. Only the syllables that need them are refused or borrowed, though `check` reports them and exits with 1. An unused rule is just a note.
-- If any syllable or mark can't be drawn, no output is written, and an existing file is kept. `--out` never overwrites either style, or a file of syllables that's given by `<`.
+- If any syllable or mark can't be drawn, no output is written, and an existing file is kept.
+- An `--out` that leads to the ordinary file on standard input is refused before anything is read, so it exits with 2 whatever else is wrong with the styles or the text.
 - A part or a letter that's drawn by another has to be defined, and no shape may be drawn inside itself, even by variants that never meet.
 - A condition always looks at the syllable's own letters. Inside ㄲ, the initial is ㄲ and not ㄱ.
 - A condition that no syllable can meet is a mistake, and so are two layouts with the same name, or two variants of one letter or part. A layout may have a part's name, since it's always shown as a layout.
@@ -45,4 +47,4 @@ In a borrowed block, the strokes, rules and boxes are those of the style that it
 - Any of Unicode's line breaks begins a line in a copybook: LF, CR, a vertical tab, a form feed, U+0085, U+2028 and U+2029. A form feed doesn't begin a page. Separate arguments are words on one line.
 - A copybook's rows begin at the left margin, and its first set of columns touches the right one. Sets touch each other, and the room after a page's last set isn't ruled.
 - The key begins on a new page. A mark's entry reads `! (mark) · 1–2: exclamation`.
-- A copybook with several faults is refused for the first of these: the style, the `--borrow` style, the sizes, a set that doesn't fit the page, the spelling, all that can't be drawn, and a syllable whose marks don't fit a line.
+- A copybook with several faults is refused for the first of these: an `--out` that's standard input's file, the style, the `--borrow` style, the sizes, a set that doesn't fit the page, the spelling, all that can't be drawn, and a syllable whose marks don't fit a line.

@@ -75,29 +75,22 @@ fn read_styles(file: cli.File, borrow: Borrow) -> Styles {
   Styles { own, lender: StyleFile { file: other, style: read_style(other) } }
 }
 
-// The text to draw, and the file that it came from if standard input is one.
-type Lesson { text: Text, file: io.Stat? }
-
-fn read_lesson(arguments: [Text]) -> Lesson {
-  if not arguments.is_empty() { return Lesson { text: arguments.join(" "), file: none } }
-  (bytes, file) = read_input() catch e { fail Failure.cannot_start(e.unquoted()) }
+// Returns the text to draw.
+fn read_lesson(arguments: [Text]) -> Text {
+  if not arguments.is_empty() { return arguments.join(" ") }
+  bytes = io.read_stdin() catch e { fail Failure.cannot_start(e.unquoted()) }
   text = bytes.utf8() else fail Failure.cannot_start("standard input isn't UTF-8")
-  Lesson { text: text.trim_prefix("\u{feff}"), file }
+  text.trim_prefix("\u{feff}")
 }
 
-fn read_input() -> (List<u8>, io.Stat?) {
-  file = io.open_stdin() else return (io.read_stdin(), none)
-  (file.read_all(), file.stat())
-}
-
-fn Lesson.read_by<T>(self, reader: fn(Str) -> List<T> fails hangul.Misspelling) -> List<T> {
-  found = reader(@text) catch e { fail Failure.mistake("in {e.word}, {e.reason}") }
+fn read_by<T>(lesson: Str, reader: fn(Str) -> List<T> fails hangul.Misspelling) -> List<T> {
+  found = reader(lesson) catch e { fail Failure.mistake("in {e.word}, {e.reason}") }
   if found.is_empty() { fail Failure.cannot_start("there are no syllables to draw") }
   found
 }
 
-fn Lesson.syllables(self) -> List<Sign> {
-  @read_by(hangul.read_syllables).map(syllable => Sign.syllable(syllable))
+fn syllables_in(lesson: Str) -> List<Sign> {
+  read_by(lesson, hangul.read_syllables).map(syllable => Sign.syllable(syllable))
 }
 
 // Returns a block for every sign, or fails with the problems of all that can't be drawn.
@@ -150,7 +143,7 @@ fn Output.sizes(self, style: Style) -> Sizes {
 fn render(styles: Styles, syllables: [Text], output: Output, renderer: fn([Block], Sizes) -> Text) {
   sizes = output.sizes(styles.own.style)
   lesson = read_lesson(syllables)
-  write(renderer(compile_all(styles, lesson.syllables()), sizes), output, styles, lesson)
+  write(renderer(compile_all(styles, syllables_in(lesson)), sizes), output, styles)
 }
 
 fn make_copybook(styles: Styles, text: [Text], output: Output, practice: Practice) {
@@ -164,7 +157,7 @@ fn make_copybook(styles: Styles, text: [Text], output: Output, practice: Practic
 
   // A plan goes through all of this too, so that it refuses whatever the pages would.
   lesson = read_lesson(text)
-  paragraphs = lesson.read_by(passage.read)
+  paragraphs = read_by(lesson, passage.read)
   blocks = compile_all(styles, passage.distinct_signs(paragraphs))
   book = Copybook(paragraphs, ruling) catch e {
     word = e.word.map(sign => "{sign.char()}").join("")
@@ -174,29 +167,46 @@ fn make_copybook(styles: Styles, text: [Text], output: Output, practice: Practic
     )
   }
 
-  write(if practice.plan { book.plan() } else { book.document(blocks) }, output, styles, lesson)
+  write(if practice.plan { book.plan() } else { book.document(blocks) }, output, styles)
 }
 
-fn write(text: Str, output: Output, styles: Styles, lesson: Lesson) {
+fn write(text: Str, output: Output, styles: Styles) {
   out = output.out?.path() else return print(text)
-  input = input_at(out, styles, lesson) catch e { fail Failure.write_failed(e.unquoted()) }
-
-  if input is some(name) {
-    fail Failure.cannot_start("--out would overwrite the {name}")
-  }
-
+  protect_styles(out, styles.own.file, styles.lender?.file)
   io.save_or_print(out, add => add(text)) catch e { fail Failure.write_failed(e.unquoted()) }
 }
 
-// Says which of the run's inputs a path leads to, if any.
-fn input_at(path: Path, styles: Styles, lesson: Lesson) -> Text? {
-  if io.is_same_file(path, styles.own.file.path()) { return "style" }
-  if styles.lender is some(lender) and io.is_same_file(path, lender.file.path()) {
-    return "style to borrow from"
+// Fails if `out` leads to either style.
+fn protect_styles(out: Path, own: cli.File, lender: cli.File?) {
+  if leads_to(out, own) { fail Failure.cannot_start("--out would overwrite the style") }
+  if lender is some(other) and leads_to(out, other) {
+    fail Failure.cannot_start("--out would overwrite the style to borrow from")
+  }
+}
+
+fn leads_to(out: Path, file: cli.File) -> Bool {
+  io.is_same_file(out, file.path()) catch e { fail Failure.write_failed(e.unquoted()) }
+}
+
+// Fails if --out leads to the file on standard input, whether or not that would be read.
+fn protect_input(output: Output, own: cli.File, borrow: Borrow) {
+  out = output.out?.path() else return
+  if not (is_input_file(out) catch e { fail Failure.write_failed(e.unquoted()) }) { return }
+
+  // That file may be a style, too.
+  protect_styles(out, own, borrow.from)
+  fail Failure.cannot_start("--out would overwrite the syllables")
+}
+
+fn is_input_file(path: Path) -> Bool {
+  // The port needs no /dev/stdin, but only knows a file that's unread and isn't open for writing.
+  input = if Stdin.stat_file() is :ok(stat) {
+    stat
+  } else {
+    io.stat("/dev/stdin") else return false
   }
 
-  lesson_file = try lesson.file
-  if (try io.stat(path)).is_same_file(lesson_file) { "syllables" } else { none }
+  input.kind == :file and io.stat(path) is some(found) and found.is_same_file(input)
 }
 
 // Returns the exit code.
@@ -216,14 +226,13 @@ fn run(command: Command) -> u8 {
   // Nothing is drawn on a guess, and no file is touched unless every syllable has its block.
   claim before io.save_or_print(_, _) { compile_all returned _ }
   claim before Copybook.plan(_) { compile_all returned _ }
-  claim never uses files except [
-    io.read_text,
-    io.File.read_all,
-    io.File.stat,
-    io.stat,
-    io.is_same_file,
-    io.save_or_print,
-  ]
+  claim never uses files except [io.read_text, io.stat, io.is_same_file, io.save_or_print]
+
+  if command is :sheet(file, _, output, borrow)
+      | :draw(file, _, output, borrow)
+      | :copybook(file, _, output, borrow, _) {
+    protect_input(output, file, borrow)
+  }
 
   match command {
     :sheet(file, syllables, output, borrow) =>
@@ -233,7 +242,7 @@ fn run(command: Command) -> u8 {
     :draw(file, syllables, output, borrow) =>
       render(read_styles(file, borrow), syllables, output, drawing.picture)
     :explain(file, syllables, borrow) => {
-      blocks = compile_all(read_styles(file, borrow), read_lesson(syllables).syllables())
+      blocks = compile_all(read_styles(file, borrow), syllables_in(read_lesson(syllables)))
       print(blocks.map(report.explanation).join("\n"))
     }
     :check(file) => {

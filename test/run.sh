@@ -46,6 +46,10 @@ printf 'Lesson 1\n니\n' > titled
 { read -r title; expect_exit 2 "$PROGRAM" sheet small.hoek -o titled; } < titled
 expect_text titled 'Lesson 1'
 
+# A style on standard input is still called a style.
+expect_exit 2 "$PROGRAM" sheet small.hoek 니 -o small.hoek < small.hoek
+expect_text err '--out would overwrite the style'
+
 # The style to borrow from can be in another folder.
 studio=$(dirname "$0")/../styles/studio.hoek
 expect_exit 0 "$PROGRAM" explain small.hoek 기 --borrow "$studio"
