@@ -540,3 +540,62 @@ test "--borrow changes nothing if my style can draw it all" with scenarios {
     }
   })
 }
+
+const open_layout = `layout open when final none { across { 1: draw initial   1: draw vowel } }`
+const giyeok = `letter ㄱ { stroke 0,10 to 80,10 to 80,90 }`
+const nieun = `letter ㄴ { stroke 10,10 to 10,90 to 90,90 }`
+const stem = `letter ㅣ { stroke 50,0 to 50,100 }`
+const giyeok_style = "{open_layout}\n{giyeok}\n{stem}\n"
+const nieun_style = "{open_layout}\n{nieun}\n{stem}\n"
+const both_style = "{open_layout}\n{giyeok}\n{nieun}\n{stem}\n"
+
+fn with_three_styles(scene: fn()) {
+  files: [(Str, [u8])] = [
+    ("mine.hoek", giyeok_style),
+    ("a.hoek", nieun_style),
+    ("b.hoek", both_style),
+  ]
+  scenarios.run(main, autostart: false, files: files, scene)
+}
+
+fn given_twice(option: Str) -> CommandResult {
+  CommandResult { exit_code: 2, stderr: "hoek: {option} was given twice (see --help)\n" }
+}
+
+test "a second --borrow is refused, and the first one's style is kept" with scenarios {
+  stdout = """
+    니 (ㄴㅣ), layout open (line 1)
+       1  initial  ㄴ (line 2)
+       2  vowel    ㅣ (line 3)
+
+    """
+  with_three_styles(() => {
+    expect run_command("sheet mine.hoek 니 --borrow a.hoek --borrow b.hoek -o a.hoek")
+      == given_twice("--borrow")
+    expect run_command("explain a.hoek 니") == CommandResult { stdout }
+  })
+}
+
+test "no option takes a value twice, even the same one or by its other name" with scenarios {
+  (command, option, arguments) = each(
+    ("explain", "--borrow", "--borrow a.hoek --borrow=a.hoek"),
+    ("copybook --plan", "--square", "--square 30 --square 30"),
+    ("copybook", "--trace", "--trace 1 --trace 1"),
+    ("copybook", "--blank", "--blank 0 --down --blank 2"),
+    ("copybook", "--out", "-o first --out second"),
+    ("sheet", "--out", "--out first -ofirst"),
+    ("draw", "--out", "-o first -o second"),
+    ("draw -o first", "--brush", "--brush 1 --brush 2"),
+  )
+  with_three_styles(() => {
+    expect run_command("{command} mine.hoek 기 {arguments}") == given_twice(option)
+    expect read_file("first") is none and read_file("second") is none
+  })
+}
+
+test "an option that takes no value may be repeated" with scenarios {
+  with_three_styles(() => {
+    expect run_command("copybook mine.hoek 기 --plan --down --plan --down")
+      == CommandResult { stdout: "page 1\n기\n" }
+  })
+}
