@@ -256,7 +256,7 @@ fn run(command: Command) -> u8 {
 }
 
 fn main() -> u8 {
-  command = cli.read<Command>("hoek") catch e { return cli.report(e) }
+  command = cli.read<Command>("hoek", reject_repeats: true) catch e { return cli.report(e) }
   run(command) catch failure {
     (exit_code, message): (u8, Text) = match failure {
       :mistake(text) => (1, text)
