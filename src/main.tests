@@ -599,3 +599,67 @@ test "an option that takes no value may be repeated" with scenarios {
       == CommandResult { stdout: "page 1\n기\n" }
   })
 }
+
+const sweeping = `letter ㄱ sweeping when as initial { stroke 0,0 to 90,0 to 0,100 }`
+
+test "a variant after a comment and U+2028 is drawn" with scenarios {
+  stdout = """
+    기 (ㄱㅣ), layout open (line 1)
+       1  initial  ㄱ sweeping (line 5)
+       2  vowel    ㅣ (line 3)
+
+    """
+  with_three_styles(() => {
+    write_file("mine.hoek", "{giyeok_style}# note\u{2028}{sweeping}\n")
+    expect run_command("explain mine.hoek 기") == CommandResult { stdout }
+  })
+}
+
+test "both styles are read past an opening comment, whatever ends their lines" with scenarios {
+  stdout = """
+    기 (ㄱㅣ), layout open (line 2)
+       1  initial  ㄱ (line 3)
+       2  vowel    ㅣ (line 4)
+
+    니 (ㄴㅣ), layout side (line 3), borrowed
+       1  initial  ㄴ (line 5)
+       2  vowel    ㅣ (line 6)
+
+    """
+  side_layout = open_layout.replace("open", "side")
+  other = "# to borrow from\n\n{side_layout}\n{giyeok}\n{nieun} # new\n{stem}"
+  with_three_styles(() => {
+    write_file("mine.hoek", "# my style\n{giyeok_style}".replace("\n", "\r"))
+    write_file("other.hoek", other.replace("\n", "\u{2029}"))
+    expect run_command("explain mine.hoek 기니 --borrow other.hoek") == CommandResult { stdout }
+  })
+}
+
+test "a style may mix its line breaks" with scenarios {
+  stdout = """
+    기 (ㄱㅣ), layout open (line 2)
+       1  initial  ㄱ (line 5)
+       2  vowel    ㅣ (line 8)
+
+    """
+  split = giyeok.replace("letter ", "letter\u{2028}")
+  with_three_styles(() => {
+    write_file("mine.hoek", "# a\r\n{open_layout}\n\r# b\u{85}{split} # c\u{b}# d\u{c}{stem}\r\n")
+    expect run_command("explain mine.hoek 기") == CommandResult { stdout }
+  })
+}
+
+test "a mistake or a tie after a comment and CR is reported" with scenarios {
+  rival = `letter ㄱ open when final none { stroke 0,0 to 90,0 to 90,100 }`
+  with_three_styles(() => {
+    write_file("mine.hoek", "{giyeok_style}# note\r  leter ㄴ \{ stroke 0,0 to 0,100 }\n")
+    mistaken = run_command("explain mine.hoek 기")
+    expect mistaken.exit_code == 1 and mistaken.stdout == ""
+    expect mistaken.stderr.starts_with("mine.hoek:5:3: ")
+
+    write_file("mine.hoek", "{giyeok_style}{sweeping}\n# note\r{rival}\n")
+    tied = run_command("explain mine.hoek 기 --borrow b.hoek")
+    expect tied.exit_code == 1 and tied.stdout == ""
+    expect tied.stderr.contains("tie\n    ㄱ sweeping (line 4)\n    ㄱ open (line 6)\n")
+  })
+}
