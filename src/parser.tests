@@ -1,3 +1,4 @@
+import ./passage
 import ./variants
 
 fn percent(x: Int, y: Int) -> Point { Point { x: x * 10_000, y: y * 10_000 } }
@@ -313,4 +314,71 @@ const studio_text: Str = embed "../styles/studio.hoek"
 
 test "the studio style has all four marks" {
   expect parse(studio_text).marks.keys() == [:period, :comma, :exclamation, :question]
+}
+
+table LineBreak       | text: Str {
+  lf                  | "\n"
+  cr_lf               | "\r\n"
+  cr                  | "\r"
+  vertical_tab        | "\u{b}"
+  form_feed           | "\u{c}"
+  next_line           | "\u{85}"
+  line_separator      | "\u{2028}"
+  paragraph_separator | "\u{2029}"
+}
+
+// What comes before a word: one line break or two, perhaps with a comment or an indent.
+data Gap { has_comment: Bool, breaks: Breaks, is_indented: Bool }
+type Breaks = List<LineBreak> where 1 <= it.size <= 2
+
+// Puts the gaps between the words in turn, with a space in place of each that's none. Returns the
+// text with the gaps' own line breaks, and with LF for each of them.
+fn written_with(words: [Str], gaps: [Gap?]) -> (Text, Text) {
+  var text = "", plain = ""
+  for at, word in words {
+    (gap, plain_gap): (Text, Text) = if gaps[at % gaps.size] is some(chosen) {
+      comment = if chosen.has_comment { "# 획 }" } else { "" }
+      indent = if chosen.is_indented { "  " } else { "" }
+      count = if chosen.breaks == [:cr, :lf] { 1 } else { chosen.breaks.size }
+      breaks = chosen.breaks.map(end => end.text).join("")
+      ("{comment}{breaks}{indent}", "{comment}{"\n".repeat(count)}{indent}")
+    } else {
+      (" ", " ")
+    }
+
+    text.add(gap + word)
+    plain.add(plain_gap + word)
+  }
+
+  (text, plain)
+}
+
+type Gaps = List<Gap?> where 1 <= it.size <= 12
+
+const every_definition = `brush 2 mm group tall { ㅏ ㅣ }`
+  + ` layout open when vowel tall and final none { across { 1: draw initial 1: draw vowel } }`
+  + ` part stem { stroke 50,0 via 60,20 40,70 to 50,100 } letter ㅣ { draw stem in 0,0 to 50,100 }`
+  + ` letter ㅣ 흘림 when as vowel { draw stem } mark period { stroke 20,90 to 20,90 }`
+
+test "a style has the same rules on the same lines, whichever line breaks it has" (gaps: Gaps) {
+  (text, plain) = written_with(every_definition.words().list(), gaps)
+  expect parse(text) == parse(plain)
+}
+
+test "a mistake has the same line and column, whichever line breaks come before it" (
+  gaps: Gaps,
+  position: u8,
+) {
+  var words = every_definition.words().list()
+  words[Int(position) % words.size] = "?"
+  (text, plain) = written_with(words, gaps)
+  expect mistake(text) == mistake(plain) and mistake(plain) != "no mistake"
+}
+
+test "a comment ends at just the characters that end a copybook's line" {
+  for code in 0..=0x3000 {
+    char = Char.of(u32(code)) else panic("surrogates come later")
+    is_break = char.is_space() and passage.read("가{char}나").size == 2
+    expect (parse("#{char}brush 1 mm").sizes.brush == 1) == is_break
+  }
 }
