@@ -18,6 +18,7 @@ In a borrowed block, the strokes, rules and boxes are those of the style that it
 10. Every block comes whole from one style, and its heading says so if it's borrowed.
 11. Borrowing never changes a syllable or a mark that my style can draw.
 12. `--out` never overwrites a style that I named, or a file that I gave as standard input.
+13. My style gives the same strokes and line numbers, whichever kind of line break it's written with.
 
 ## Other rules
 - A variant is the most specific if it applies in only some of the cases in which each other matching variant does. Conditions aren't counted or ranked, and the order in the file never matters. So `vowel ㅗ` beats `vowel ㅗ ㅜ`, but `vowel ㅗ` against `final any` is a tie.
@@ -44,7 +45,7 @@ In a borrowed block, the strokes, rules and boxes are those of the style that it
 - A number sits on the first half of its stroke, as near the start as it can. If other numbers are in the way, or it would hide a whole stroke such as a dot, it goes beside it with a pointer to the stroke's start. It overlaps a number or hides a stroke only if there's no room nearby.
 - A stroke has no arrowhead if it's a dot or numbers cover it. Where it goes back over its own ink, the arrowhead follows the pass on the longer side of the turn.
 - A part or a layout may have a mark's name. `draw period` always means the part, and a part never stands in for a missing mark.
-- Any of Unicode's line breaks begins a line in a copybook: LF, CR, a vertical tab, a form feed, U+0085, U+2028 and U+2029. A form feed doesn't begin a page. Separate arguments are words on one line.
+- Any of Unicode's line breaks begins a line, in a copybook or a style: LF, CR, a vertical tab, a form feed, U+0085, U+2028 and U+2029. CR followed by LF is one break. A form feed doesn't begin a page. Separate arguments are words on one line.
 - A copybook's rows begin at the left margin, and its first set of columns touches the right one. Sets touch each other, and the room after a page's last set isn't ruled.
 - The key begins on a new page. A mark's entry reads `! (mark) · 1–2: exclamation`.
 - A copybook with several faults is refused for the first of these: an `--out` that's standard input's file, the style, the `--borrow` style, the sizes, a set that doesn't fit the page, the spelling, all that can't be drawn, and a syllable whose marks don't fit a line.

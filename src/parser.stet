@@ -27,8 +27,8 @@ type Parser {
 
 // Fails with a scan.ParseError at the first mistake.
 pub fn parse(text: Str) -> Style {
-  // Editors differ in whether they write a byte-order mark, and in how they store Korean names.
-  normalized = unicode.nfc(text.trim_prefix("\u{feff}"))
+  // Editors differ in their byte-order marks and line breaks, and in how they store Korean names.
+  normalized = unicode.nfc(with_lf_breaks(text.trim_prefix("\u{feff}")))
   var parser = Parser {
     input: scan.new(normalized, scan.Comments { line: "#" }),
     lines: scan.LineIndex.new(normalized),
@@ -47,6 +47,16 @@ pub fn parse(text: Str) -> Style {
     shapes: parser.shapes,
     marks: parser.marks,
   }
+}
+
+// LF is the only line break that the scanner knows.
+fn with_lf_breaks(text: Str) -> Text {
+  var plain = ""
+  for char in text.replace("\r\n", "\n").chars {
+    plain.push_char(if passage.is_line_break(char) { '\n' } else { char })
+  }
+
+  plain
 }
 
 fn Parser.definition(edit self) {

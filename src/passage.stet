@@ -50,7 +50,7 @@ pub fn distinct_signs(paragraphs: [Paragraph]) -> List<Sign> {
   Set.of(paragraphs.flat_map(words => words.flat_map(word => copy word))).keys()
 }
 
-fn is_line_break(char: Char) -> Bool {
+pub fn is_line_break(char: Char) -> Bool {
   char is '\n' | '\u{b}' | '\u{c}' | '\r' | '\u{85}' | '\u{2028}' | '\u{2029}'
 }
 
