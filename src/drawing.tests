@@ -366,3 +366,10 @@ test "the studio style's marks are numbered, and no arrowhead covers a dot" {
   shown.expect_arrows(alignment: 0.98)
   expect shown.arrows().size == arrowheads
 }
+
+test "with a thick brush, the number of a ring under a bar is still on its start" {
+  block = compiler.compile(parser.parse(studio_text), hangul.read_syllables("좋")[0])
+  shown = printed(block, Sizes { brush: 4, square: 60 })
+  disc = shown.square.marks_of("numbers", "circle")[6]
+  expect (disc.position() - shown.routes[6][0].from).length() < disc.length("r")
+}
