@@ -281,12 +281,8 @@ test "each number is on its own stroke or points to it, and none overlaps" (
   expect not shown.has_overlapping_numbers()
 }
 
-// The strokes are shrunk, since it's the small ones that a number could cover.
-test "some of every stroke shows, whichever numbers are near it" (
-  sketches: Sketches,
-  sizes: Sizes,
-) {
-  side = each(50_000, 200_000, geometry.whole)
+// Fits the strokes into the top left corner of a block, in a square of `side` millionths.
+fn shrunk(sketches: [samples.Sketch], side: geometry.Fraction) -> Block {
   corner = geometry.Frame {
     ..geometry.full_frame,
     bottom_right: geometry.Point { x: side, y: side },
@@ -294,7 +290,15 @@ test "some of every stroke shows, whichever numbers are near it" (
 
   var block = samples.block(sketches)
   for edit stroke in block.strokes { stroke.trace = stroke.trace.placed(corner) }
-  shown = printed(block, sizes)
+  block
+}
+
+// The strokes are shrunk, since it's the small ones that a number could cover.
+test "some of every stroke shows, whichever numbers are near it" (
+  sketches: Sketches,
+  sizes: Sizes,
+) {
+  shown = printed(shrunk(sketches, each(50_000, 200_000, geometry.whole)), sizes)
   discs = shown.square.marks_of("numbers", "circle")
   for route in shown.routes {
     spots = [route[0].from] + route.map(stretch => stretch.to)
@@ -372,4 +376,64 @@ test "with a thick brush, the number of a ring under a bar is still on its start
   shown = printed(block, Sizes { brush: 4, square: 60 })
   disc = shown.square.marks_of("numbers", "circle")[6]
   expect (disc.position() - shown.routes[6][0].from).length() < disc.length("r")
+}
+
+fn is_ring(route: [Stretch]) -> Bool {
+  last = route[route.size - 1]
+  last.along > 0.0 and (last.to - route[0].from).length() < 1e-9
+}
+
+// Discs are painted over pointers, in the same red, so a pointer's end has to be clear of them all.
+fn Model.expect_ring_starts(self) {
+  discs = @square.marks_of("numbers", "circle")
+  pointers = @square.marks_of("numbers", "path").map(pointer => pointer.commands())
+  for at, route in @routes {
+    if not is_ring(route) { continue }
+    (start, center, radius) = (route[0].from, discs[at].position(), discs[at].length("r"))
+    if (center - start).length() <= max(radius, 2.0 * samples.rounding) { continue }
+    expect pointers.any(pointer => leads(pointer, center, route))
+    expect discs.all(
+      disc => (disc.position() - start).length() > 1.2 * radius - 4.0 * samples.rounding
+    )
+  }
+}
+
+// Each bit of `choice` says whether a stroke goes back to its start.
+fn with_rings(sketches: [samples.Sketch], choice: u8) -> List<samples.Sketch> {
+  List.filled_by(sketches.size, at => {
+    sketch = sketches[at]
+    if (choice >> at) & 1 == 0 { return copy sketch }
+    samples.Sketch { ..sketch, pieces: sketch.pieces.first_items(2) + [:line(sketch.start)] }
+  })
+}
+
+test "a model shows where each ring starts, and its numbers keep apart" (
+  sketches: Sketches,
+  choice: u8,
+  sizes: Sizes,
+) {
+  side = each(50_000, 200_000, geometry.whole)
+  shown = printed(shrunk(with_rings(sketches, each(choice, 255)), side), sizes)
+  shown.expect_numbers()
+  shown.expect_ring_starts()
+  expect not shown.has_overlapping_numbers()
+}
+
+test "a ring's start shows when other strokes share it, even if they have no room" {
+  ring = samples.Sketch { start: (5, 5), pieces: [:cubic((0, 10), (10, 10), (5, 5))] }
+  strokes = [ring, samples.line(5, 5, 5, 0), samples.line(5, 5, 5, 5)]
+  (count, must_overlap) = each((2, false), (4, false), (12, false), (100, true))
+  first = each(0..3)
+  block = samples.block(List.filled_by(count, at => strokes[(first + at) % 3]))
+  shown = printed(block, paper.usual_sizes)
+  shown.expect_numbers()
+  shown.expect_ring_starts()
+  expect shown.has_overlapping_numbers() == must_overlap
+}
+
+test "the studio style's rings show their starts at any sizes" (sizes: Sizes) {
+  studio = parser.parse(studio_text)
+  for syllable in hangul.read_syllables("좋흥") {
+    printed(compiler.compile(studio, syllable), sizes).expect_ring_starts()
+  }
 }
