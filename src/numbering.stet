@@ -13,11 +13,12 @@ pub data Annotation {
 }
 
 // A stroke on paper, as closely spaced stations from its start to its end. A dot has none.
-type Track { start: Spot, stations: List<Station>, length: F64 }
+// A ring is any other stroke that ends where it began, so that its ink doesn't show its start.
+type Track { start: Spot, stations: List<Station>, length: F64, is_ring: Bool }
 
 const pieces_per_curve = 16
 const directions_tried = 12
-const rings_tried = 6
+const distances_tried = 6
 
 // The cosine of 120 degrees. A stroke that has turned by more than that is going back.
 const turned_back = -0.5
@@ -53,20 +54,40 @@ pub fn annotate(traces: [Trace], sizes: Sizes) -> List<Annotation> {
   annotations
 }
 
-// A number goes on the first half of its stroke, as early as it can. It avoids other strokes, since
-// a number at a junction could belong to either.
 fn place_number(tracks: [Track], at: Size, placed: [Annotation], sizes: Sizes) -> Annotation {
   claim if result.pointer_to is some(spot) { identical(spot, tracks[at].start) }
 
-  track = tracks[at]
-  free = track.first_half().filter(spot => has_room(spot, tracks, placed, sizes))
-  if clearest(free, tracks, at, sizes) is some(best) {
-    return Annotation { number_at: free[best], pointer_to: none, arrow: none }
+  if free_spot_on(tracks, at, placed, sizes) is some(spot) {
+    return Annotation { number_at: spot, pointer_to: none, arrow: none }
   }
 
-  // If the whole neighborhood is full, a number that overlaps another is better than a missing one.
-  beside = free_spot_near(track.start, tracks, placed, sizes) else track.start
-  Annotation { number_at: beside, pointer_to: track.start, arrow: none }
+  beside = free_spot_near(tracks, at, placed, sizes) else crowded_spot(tracks, at, sizes)
+  Annotation { number_at: beside, pointer_to: tracks[at].start, arrow: none }
+}
+
+// A number goes on the first half of its stroke, as early as it can. It avoids other strokes, since
+// a number at a junction could belong to either. But it matters more to show where a ring starts.
+fn free_spot_on(tracks: [Track], at: Size, placed: [Annotation], sizes: Sizes) -> Spot? {
+  track = tracks[at]
+  free = track.first_half().filter(spot => has_room(spot, tracks, at, placed, sizes))
+  best = free[try clearest(free, tracks, at, sizes)]
+  if not track.is_ring or covers(best, track.start, sizes) { return best }
+  free.first_where(spot => covers(spot, track.start, sizes))
+}
+
+fn covers(number_at: Spot, spot: Spot, sizes: Sizes) -> Bool {
+  (number_at - spot).length() <= max(radius(sizes) - paper.written_error, 0.0)
+}
+
+// If the whole neighborhood is full, a number that overlaps another is better than a missing one.
+// It still keeps off other rings' starts, which the square's blank margin always does.
+fn crowded_spot(tracks: [Track], at: Size, sizes: Sizes) -> Spot {
+  start = tracks[at].start
+  if is_by_other_ring(start, tracks, at, sizes) {
+    Vec2 { x: radius(sizes), y: start.y }
+  } else {
+    start
+  }
 }
 
 // This goes by length, since stations are closer together on a tight curve than on a line.
@@ -77,9 +98,20 @@ fn Track.first_half(self) -> List<Spot> {
 
 // Whether a number at `spot` would be apart from the others, and leave some of each stroke showing.
 // Discs that don't touch can't cover a stroke between them, so it's enough to try this one.
-fn has_room(spot: Spot, tracks: [Track], placed: [Annotation], sizes: Sizes) -> Bool {
+fn has_room(spot: Spot, tracks: [Track], own: Size, placed: [Annotation], sizes: Sizes) -> Bool {
   is_free(spot, placed, 2.05 * radius(sizes))
     and not tracks.any(track => track.is_within(radius(sizes), spot))
+    and not is_by_other_ring(spot, tracks, own, sizes)
+}
+
+// A number on or just beside another ring's start would hide the end of that ring's pointer.
+fn is_by_other_ring(spot: Spot, tracks: [Track], own: Size, sizes: Sizes) -> Bool {
+  reach = 1.25 * radius(sizes)
+  for at, track in tracks {
+    if at != own and track.is_ring and (track.start - spot).length() < reach { return true }
+  }
+
+  false
 }
 
 fn Track.is_within(self, distance: F64, center: Spot) -> Bool {
@@ -87,15 +119,16 @@ fn Track.is_within(self, distance: F64, center: Spot) -> Bool {
     and @stations.all(station => (station.spot - center).length() <= distance)
 }
 
-fn free_spot_near(center: Spot, tracks: [Track], placed: [Annotation], sizes: Sizes) -> Spot? {
+fn free_spot_near(tracks: [Track], at: Size, placed: [Annotation], sizes: Sizes) -> Spot? {
+  center = tracks[at].start
   reach = radius(sizes)
-  for ring in 1..=rings_tried {
+  for distance in 1..=distances_tried {
     for turn in 0..directions_tried {
       angle = (360.0 * F64(turn) / F64(directions_tried)).to_radians()
-      spot = center - Vec2 { x: angle.cos(), y: angle.sin() }.scale(F64(ring + 1) * 1.1 * reach)
+      spot = center - Vec2 { x: angle.cos(), y: angle.sin() }.scale(F64(distance + 1) * 1.1 * reach)
       is_in_square =
         reach <= min(spot.x, spot.y) and max(spot.x, spot.y) <= F64(sizes.square) - reach
-      if is_in_square and has_room(spot, tracks, placed, sizes) { return spot }
+      if is_in_square and has_room(spot, tracks, at, placed, sizes) { return spot }
     }
   }
 
@@ -189,7 +222,8 @@ fn track_of(trace: Trace, sizes: Sizes) -> Track {
     }
   }
 
-  Track { start, stations, length: total_length }
+  is_ring = not stations.is_empty() and (from - start).length() <= rounding_error
+  Track { start, stations, length: total_length, is_ring }
 }
 
 // Returns the ends of straight pieces that follow a segment.

@@ -76,4 +76,7 @@ spec fn Sizes.has_room_at(self, position: F64) -> Bool {
 // Positions are written to the nearest 0.01 mm.
 pub fn number(length: F64) -> Text { length.to_fixed(2).without_trailing_zeros() }
 
+// So the room between two things that are written can be off by this much.
+pub const written_error = 0.02
+
 pub fn xy(spot: Spot) -> Text { "{number(spot.x)},{number(spot.y)}" }
