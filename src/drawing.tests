@@ -437,3 +437,39 @@ test "the studio style's rings show their starts at any sizes" (sizes: Sizes) {
     printed(compiler.compile(studio, syllable), sizes).expect_ring_starts()
   }
 }
+
+// The share of a dot's ink that no pointer is painted over, by trying a grid of points in it.
+fn Model.share_showing(self, dot: Spot) -> F64 {
+  var lines = List<(Stretch, F64)>()
+  for pointer in @square.marks_of("numbers", "path") {
+    for piece in pointer.commands().chunks(2) {
+      line = Stretch { from: piece[0].points[0], to: piece[1].points[0], along: 0.0 }
+      lines.push((line, pointer.length("stroke-width") / 2.0))
+    }
+  }
+
+  var inked = 0, showing = 0
+  for x in -7..=7 {
+    for y in -7..=7 {
+      if x * x + y * y > 56 { continue }
+      spot = dot + Vec2 { x: F64(x), y: F64(y) }.scale(@brush / 15.0)
+      inked += 1
+      if lines.all(((line, reach)) => line.distance_to(spot) >= reach) { showing += 1 }
+    }
+  }
+
+  F64(showing) / F64(inked)
+}
+
+// Where a stroke's ink is written to begin.
+fn Model.start_of(self, at: Size) -> Spot {
+  @square.marks_of("model", "path")[at].commands()[0].points[0]
+}
+
+test "the studio style's dots show with a very fine brush" {
+  sizes = each(Sizes { brush: 0.2, square: 36 }, Sizes { brush: 0.5, square: 85 })
+  mark: passage.Mark = each(:period, :exclamation, :question)
+  shown = printed(compiler.compile_sign(parser.parse(studio_text), :mark(mark)), sizes)
+  expect shown.share_showing(shown.start_of(shown.routes.size - 1)) == 1.0
+  shown.expect_numbers()
+}
