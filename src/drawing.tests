@@ -438,8 +438,8 @@ test "the studio style's rings show their starts at any sizes" (sizes: Sizes) {
   }
 }
 
-// The share of a dot's ink that no pointer is painted over, by trying a grid of points in it.
-fn Model.share_showing(self, dot: Spot) -> F64 {
+// The share of a round patch of ink that no pointer is painted over, by a grid of points in it.
+fn Model.share_showing(self, dot: Spot, width: F64) -> F64 {
   var lines = List<(Stretch, F64)>()
   for pointer in @square.marks_of("numbers", "path") {
     for piece in pointer.commands().chunks(2) {
@@ -452,7 +452,7 @@ fn Model.share_showing(self, dot: Spot) -> F64 {
   for x in -7..=7 {
     for y in -7..=7 {
       if x * x + y * y > 56 { continue }
-      spot = dot + Vec2 { x: F64(x), y: F64(y) }.scale(@brush / 15.0)
+      spot = dot + Vec2 { x: F64(x), y: F64(y) }.scale(width / 15.0)
       inked += 1
       if lines.all(((line, reach)) => line.distance_to(spot) >= reach) { showing += 1 }
     }
@@ -470,6 +470,67 @@ test "the studio style's dots show with a very fine brush" {
   sizes = each(Sizes { brush: 0.2, square: 36 }, Sizes { brush: 0.5, square: 85 })
   mark: passage.Mark = each(:period, :exclamation, :question)
   shown = printed(compiler.compile_sign(parser.parse(studio_text), :mark(mark)), sizes)
-  expect shown.share_showing(shown.start_of(shown.routes.size - 1)) == 1.0
+  expect shown.share_showing(shown.start_of(shown.routes.size - 1), shown.brush) == 1.0
+  shown.expect_numbers()
+}
+
+// Either a third of each dot shows, or all of its middle does, as wide as three pointers.
+fn Model.expect_dots(self) {
+  for at, route in @routes {
+    if route[route.size - 1].along > 0.0 { continue }
+    middle = min(@brush, 3.0 * @square.marks_of("numbers", "path")[0].length("stroke-width"))
+    dot = @start_of(at)
+    expect @share_showing(dot, @brush) > 1.0 / 3.0 or @share_showing(dot, middle) == 1.0
+  }
+}
+
+// Each bit of `choice` says whether a stroke is just a dot at its start.
+fn with_dots(sketches: [samples.Sketch], choice: u8) -> List<samples.Sketch> {
+  List.filled_by(sketches.size, at => {
+    (x, y) = sketches[at].start
+    if (choice >> at) & 1 == 0 { copy sketches[at] } else { samples.line(x, y, x, y) }
+  })
+}
+
+// In thousandths of the square. Generated sizes would seldom have a brush as fine as a pointer.
+type Fineness = Int where 1 <= it <= 40
+
+fn with_fine_brush(sizes: Sizes, fineness: Fineness) -> Sizes {
+  Sizes { ..sizes, brush: Millimeters.units(max(sizes.square.units * fineness / 1000, 1)) }
+}
+
+test "no pointer hides a dot, whichever stroke it leads to" (
+  sketches: Sketches,
+  choice: u8,
+  sizes: Sizes,
+  fineness: Fineness,
+) {
+  strokes = with_dots(with_rings(sketches, choice / 2), each(choice, 255))
+  block = shrunk(strokes, each(200_000, geometry.whole))
+  shown = printed(block, each(sizes, with_fine_brush(sizes, fineness)))
+  shown.expect_dots()
+  shown.expect_numbers()
+  shown.expect_ring_starts()
+}
+
+test "many pointers together don't hide a dot that's wider than any of them" (fineness: Fineness) {
+  dots = samples.block(List.filled(each(3, 24), samples.line(5, 5, 5, 5)))
+  shown = printed(dots, with_fine_brush(paper.usual_sizes, fineness))
+  shown.expect_dots()
+  shown.expect_numbers()
+}
+
+// A teacher may write a dot as a very short stroke.
+test "no pointer hides a short stroke by lying along it" {
+  (x, y) = each((4, 5), (6, 5), (5, 4), (5, 6), (4, 4))
+  var block = samples.block([samples.line(5, 5, x, y)])
+  half = each(5_000, 50_000, 150_000)
+  block.strokes[0].trace = block.strokes[0].trace.placed(geometry.Frame {
+    top_left: geometry.Point { x: 500_000 - half, y: 500_000 - half },
+    bottom_right: geometry.Point { x: 500_000 + half, y: 500_000 + half },
+  })
+
+  shown = printed(block, Sizes { brush: 0.2, square: 36 })
+  expect shown.routes[0].any(stretch => shown.share_showing(stretch.to, shown.brush) == 1.0)
   shown.expect_numbers()
 }
