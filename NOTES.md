@@ -19,7 +19,7 @@ In a borrowed block, the strokes, rules and boxes are those of the style that it
 11. Borrowing never changes a syllable or a mark that my style can draw.
 12. `--out` never overwrites a style that I named, or a file that I gave as standard input.
 13. My style gives the same strokes and line numbers, whichever kind of line break it's written with.
-14. A model shows where each ring starts.
+14. A model shows where each ring starts, and no pointer hides a dot.
 
 ## Other rules
 - A variant is the most specific if it applies in only some of the cases in which each other matching variant does. Conditions aren't counted or ranked, and the order in the file never matters. So `vowel ㅗ` beats `vowel ㅗ ㅜ`, but `vowel ㅗ` against `final any` is a tie.
@@ -44,7 +44,8 @@ In a borrowed block, the strokes, rules and boxes are those of the style that it
 - A compound letter is spelled as one letter (ㄺ or ㅘ, not ㄹㄱ or ㅗㅏ). Anything but modern Korean and white space is refused, apart from a copybook's four marks. Their look-alikes, such as … and ！, are refused too.
 - On a sheet or in a key, a rule's name that's wider than the page goes on to the next line.
 - A number sits on the first half of its stroke, as near the start as it can. If other numbers are in the way, or it would hide a whole stroke such as a dot, it goes beside it with a pointer to the stroke's start. It overlaps a number or hides a stroke only if there's no room nearby.
-- A ring is a stroke that ends exactly where it began, and isn't a dot. Its number covers its start, even at a junction, or else has a pointer that ends there. No other number goes on that start, so rings that share one all have pointers. If a number has no room nearby and would land on it, it goes to the square's left margin.
+- A ring is a stroke that ends exactly where it began, and isn't a dot. Its number covers its start, even at a junction, or else has a pointer that ends there. No other number goes on or just beside that start, so rings that share one all have pointers. If a number has no room nearby and would land on it, it goes to the square's left margin.
+- Where pointers would cover most of a dot, or of a stroke that's short enough to lie under one, they stop a quarter of a number's radius from its start, and go on past it if they lead elsewhere. That goes for a ring's pointer too, if there's such a dot at the ring's start. A number goes round to a side from which its pointer needs no such break, if it can.
 - A stroke has no arrowhead if it's a dot or numbers cover it. Where it goes back over its own ink, the arrowhead follows the pass on the longer side of the turn.
 - A part or a layout may have a mark's name. `draw period` always means the part, and a part never stands in for a missing mark.
 - Any of Unicode's line breaks begins a line, in a copybook or a style: LF, CR, a vertical tab, a form feed, U+0085, U+2028 and U+2029. CR followed by LF is one break. A form feed doesn't begin a page. Separate arguments are words on one line.

@@ -93,9 +93,10 @@ fn numbers(annotations: [Annotation], sizes: Sizes) -> Html {
   var pointers = List<Html>(), discs = List<Html>()
   for at, annotation in annotations {
     center = annotation.number_at
-    if annotation.pointer_to is some(start) {
+    pieces = annotation.pointer(sizes).map(line => "M{xy(line.from)} L{xy(line.to)}")
+    if not pieces.is_empty() {
       pointers.push("""
-        <path d="M{xy(center)} L{xy(start)}" stroke="#d22" stroke-width="{number(radius / 6.0)}"/>
+        <path d="{pieces.join(" ")}" stroke="#d22" stroke-width="{number(numbering.pointer_width(sizes))}"/>
 
         """)
     }

@@ -219,9 +219,24 @@ test "a stroke that runs down and turns back at its end has an arrowhead that po
   expect arrow.heading.y > 0.99
 }
 
-fn leads(pointer: [Command], number: Spot, route: [Stretch]) -> Bool {
-  pointer[0].points[0] == number
-    and (pointer[1].points[0] - route[0].from).max_abs_component() <= samples.rounding
+// A pointer runs straight from its number to the stroke's start, and only leaves out a little of
+// that way where there's a dot on it.
+fn Model.leads(self, pointer: [Command], number: Spot, route: [Stretch]) -> Bool {
+  way = Stretch { from: number, to: route[0].from, along: 0.0 }
+  spots = pointer.flat_map(step => copy step.points)
+  if spots[0] != number or spots.any(spot => way.distance_to(spot) > 3.0 * samples.rounding) {
+    return false
+  }
+
+  is_at_start = (spots[spots.size - 1] - way.to).max_abs_component() <= samples.rounding
+  if spots.size == 2 and is_at_start { return true }
+
+  radius = @square.marks_of("numbers", "circle")[0].length("r")
+  reach = @brush / 2.0 + radius / 12.0 + 0.04
+  dots = @routes.filter(other => other.all(stretch => way.distance_to(stretch.to) <= reach))
+  gap_ends = if is_at_start { spots[1..spots.size - 1] } else { spots[1..] }
+  gap_ends.all(end => dots.any(dot => (dot[0].from - end).length() <= radius / 3.0 + 0.04))
+    and (is_at_start or dots.any(dot => (dot[0].from - way.to).length() <= radius / 3.0 + 0.04))
 }
 
 fn Model.is_on_first_half(self, route: [Stretch], spot: Spot) -> Bool {
@@ -236,7 +251,10 @@ fn Model.expect_numbers(self) {
   digits = @square.marks_of("numbers", "text")
   pointers = @square.marks_of("numbers", "path").map(pointer => pointer.commands())
   expect discs.size == @routes.size and digits.size == @routes.size
-  expect pointers.all(pointer => pointer.map(step => copy step.letter) == ["M", "L"])
+  for pointer in pointers {
+    expect pointer.chunks(2).all(piece => piece.map(step => copy step.letter) == ["M", "L"])
+  }
+
   for at, route in @routes {
     center = discs[at].position()
     expect digits[at].text == "{at + 1}" and digits[at].get("text-anchor") == "middle"
@@ -245,7 +263,7 @@ fn Model.expect_numbers(self) {
       <= discs[at].length("r") + 2.0 * samples.rounding
 
     expect @is_on_first_half(route, center)
-      or pointers.any(pointer => leads(pointer, center, route))
+      or pointers.any(pointer => @leads(pointer, center, route))
 
     inside = center - @square.corner
     reach = discs[at].length("r") - 3.0 * samples.rounding
@@ -254,7 +272,7 @@ fn Model.expect_numbers(self) {
 
   for pointer in pointers {
     expect List
-      .filled_by(discs.size, at => leads(pointer, discs[at].position(), @routes[at]))
+      .filled_by(discs.size, at => @leads(pointer, discs[at].position(), @routes[at]))
       .has(true)
   }
 }
@@ -391,7 +409,7 @@ fn Model.expect_ring_starts(self) {
     if not is_ring(route) { continue }
     (start, center, radius) = (route[0].from, discs[at].position(), discs[at].length("r"))
     if (center - start).length() <= max(radius, 2.0 * samples.rounding) { continue }
-    expect pointers.any(pointer => leads(pointer, center, route))
+    expect pointers.any(pointer => @leads(pointer, center, route))
     expect discs.all(
       disc => (disc.position() - start).length() > 1.2 * radius - 4.0 * samples.rounding
     )
@@ -533,4 +551,25 @@ test "no pointer hides a short stroke by lying along it" {
   shown = printed(block, Sizes { brush: 0.2, square: 36 })
   expect shown.routes[0].any(stretch => shown.share_showing(stretch.to, shown.brush) == 1.0)
   shown.expect_numbers()
+}
+
+test "a pointer goes all the way to a dot that it can't hide" {
+  shown =
+    printed(samples.block([samples.line(5, 5, 5, 5)]), Sizes { brush: each(0.5, 2), square: 36 })
+  [pointer] = shown.square.marks_of("numbers", "path") else panic("one pointer")
+  expect pointer.commands().last()?.points == [shown.start_of(0)]
+}
+
+test "each of a row of fine dots has a pointer in one piece, which ends next to it" {
+  dots = List.filled_by(3, at => samples.line(5 + at, 9, 5 + at, 9))
+  sizes = Sizes { brush: each(0.2, 0.4), square: 36 }
+  shown = printed(shrunk(dots, each(250_000, 400_000)), sizes)
+  discs = shown.square.marks_of("numbers", "circle")
+  pointers = shown.square.marks_of("numbers", "path")
+  expect pointers.size == 3
+  for at, pointer in pointers {
+    [_, end] = pointer.commands().flat_map(step => copy step.points) else panic("one piece")
+    expect (end - shown.start_of(at)).length() < 0.5
+    expect (end - discs[at].position()).length() > discs[at].length("r") + 1.0
+  }
 }

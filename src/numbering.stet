@@ -2,15 +2,27 @@
 import vectors { Vec2 }
 import ./geometry { Segment, Trace }
 import ./paper { Sizes, Spot }
+import ./pointing { Line }
 
 // `heading` has a length of 1, and `along` is how far the brush has come from the stroke's start.
 pub data Station { spot: Spot, heading: Spot, along: F64 }
 
 pub data Annotation {
   number_at: Spot,
-  pointer_to: Spot?,  // the stroke's start, if the number had to go beside the stroke
-  arrow: Station?,    // none if the stroke is a dot, or numbers cover all of it
+  pointer_to: Spot?,        // the stroke's start, if the number had to go beside the stroke
+  arrow: Station?,          // none if the stroke is a dot, or numbers cover all of it
+  spared: List<Spot> = [],  // the dots that the pointer has to keep off
 }
+
+// Returns the pieces in which the pointer is drawn, if there is one.
+pub fn Annotation.pointer(self, sizes: Sizes) -> List<Line> {
+  whole = @line() else return []
+
+  // This leaves white paper between the pointer's round end and any dot that it could hide alone.
+  whole.around(@spared, 2.0 * pointer_width(sizes) + paper.written_error)
+}
+
+fn Annotation.line(self) -> Line? { Line { from: @number_at, to: try @pointer_to } }
 
 // A stroke on paper, as closely spaced stations from its start to its end. A dot has none.
 // A ring is any other stroke that ends where it began, so that its ink doesn't show its start.
@@ -28,6 +40,11 @@ const rounding_error = 1e-9
 
 // The radius of the disc behind a number.
 pub fn radius(sizes: Sizes) -> F64 { F64(sizes.square) * 0.036 }
+
+pub fn pointer_width(sizes: Sizes) -> F64 { radius(sizes) / 6.0 }
+
+// How far a pointer's red may spread from its line, once it's written.
+fn pointer_reach(sizes: Sizes) -> F64 { pointer_width(sizes) / 2.0 + paper.written_error }
 
 // A mark that's closer than this to a line seems to be on it.
 fn ink_reach(sizes: Sizes) -> F64 { max(F64(sizes.brush), radius(sizes)) * 0.9 }
@@ -47,11 +64,48 @@ pub fn annotate(traces: [Trace], sizes: Sizes) -> List<Annotation> {
     annotations.push(place_number(tracks, at, annotations, sizes))
   }
 
+  // A number that had no room may be on its start, and then covers all of its own pointer.
+  pointers = annotations.filter_map(each => each.line()).filter(line => line.from != line.to)
+  dots = tracks.filter(track => track.is_hidden_by(pointers, sizes))
   for at in 0..tracks.size {
     annotations[at].arrow = place_arrow(tracks, at, annotations, sizes)
+    if annotations[at].line() is some(pointer) {
+      annotations[at].spared =
+        dots.filter(dot => dot.lies_along(pointer, sizes)).map(dot => dot.start)
+    }
   }
 
   annotations
+}
+
+// Whether a pointer touches the ink all along a stroke, which is then a dot or not much more.
+fn Track.lies_along(self, pointer: Line, sizes: Sizes) -> Bool {
+  reach = F64(sizes.brush) / 2.0 + pointer_reach(sizes)
+  pointer.distance_to(@start) < reach
+    and @stations.all(station => pointer.distance_to(station.spot) < reach)
+}
+
+// Whether the pointers that it lies along would cover most of its ink.
+fn Track.is_hidden_by(self, pointers: [Line], sizes: Sizes) -> Bool {
+  over = pointers.filter(pointer => @lies_along(pointer, sizes))
+  if over.is_empty() { return false }
+  ink = @ink_samples(sizes)
+  2 * ink.count(spot => over.any(line => line.distance_to(spot) < pointer_reach(sizes))) > ink.size
+}
+
+// Returns a grid of points under the brush, at the start and at each station.
+fn Track.ink_samples(self, sizes: Sizes) -> List<Spot> {
+  var samples = List<Spot>()
+  for center in [@start] + @stations.map(station => station.spot) {
+    for x in -4..=4 {
+      for y in -4..=4 {
+        offset = Vec2 { x: F64(x), y: F64(y) }.scale(1.0 / 9.0)
+        if offset.length() <= 0.5 { samples.push(center + offset.scale(F64(sizes.brush))) }
+      }
+    }
+  }
+
+  samples
 }
 
 fn place_number(tracks: [Track], at: Size, placed: [Annotation], sizes: Sizes) -> Annotation {
@@ -100,8 +154,8 @@ fn Track.first_half(self) -> List<Spot> {
 // Discs that don't touch can't cover a stroke between them, so it's enough to try this one.
 fn has_room(spot: Spot, tracks: [Track], own: Size, placed: [Annotation], sizes: Sizes) -> Bool {
   is_free(spot, placed, 2.05 * radius(sizes))
-    and not tracks.any(track => track.is_within(radius(sizes), spot))
     and not is_by_other_ring(spot, tracks, own, sizes)
+    and not tracks.any(track => track.is_within(radius(sizes), spot))
 }
 
 // A number on or just beside another ring's start would hide the end of that ring's pointer.
@@ -122,17 +176,26 @@ fn Track.is_within(self, distance: F64, center: Spot) -> Bool {
 fn free_spot_near(tracks: [Track], at: Size, placed: [Annotation], sizes: Sizes) -> Spot? {
   center = tracks[at].start
   reach = radius(sizes)
+  var second_best: Spot? = none
   for distance in 1..=distances_tried {
     for turn in 0..directions_tried {
       angle = (360.0 * F64(turn) / F64(directions_tried)).to_radians()
       spot = center - Vec2 { x: angle.cos(), y: angle.sin() }.scale(F64(distance + 1) * 1.1 * reach)
       is_in_square =
         reach <= min(spot.x, spot.y) and max(spot.x, spot.y) <= F64(sizes.square) - reach
-      if is_in_square and has_room(spot, tracks, at, placed, sizes) { return spot }
+      if not (is_in_square and has_room(spot, tracks, at, placed, sizes)) { continue }
+      if not is_obstructed(Line { from: spot, to: center }, tracks, sizes) { return spot }
+      if second_best is none { second_best = spot }
     }
   }
 
-  none
+  second_best
+}
+
+// Whether a pointer would have to break for something other than a dot at its very end.
+fn is_obstructed(pointer: Line, tracks: [Track], sizes: Sizes) -> Bool {
+  tip = Line { from: pointer.to, to: pointer.to }
+  tracks.any(track => track.is_hidden_by([pointer], sizes) and not track.lies_along(tip, sizes))
 }
 
 // An arrowhead goes as late as it can, where no number hides it.
