@@ -226,6 +226,9 @@ fn run(command: Command) -> u8 {
   // Nothing is drawn on a guess, and no file is touched unless every syllable has its block.
   claim before io.save_or_print(_, _) { compile_all returned _ }
   claim before Copybook.plan(_) { compile_all returned _ }
+
+  // Nor is a file saved unless --out has been compared with the run's inputs.
+  claim before io.save_or_print(_, _) { protect_input returned _ and protect_styles returned _ }
   claim never uses files except [io.read_text, io.stat, io.is_same_file, io.save_or_print]
 
   if command is :sheet(file, _, output, borrow)
