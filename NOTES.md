@@ -1,7 +1,8 @@
 # Notes
 
 ## Open questions about the spec
-- **Should `--borrow` take a syllable that has a tie in my style?** Taken to be no, since that would hide the tie, against rule 3. The run stops and names the tied rules. That goes for every syllable that `check` finds a tie in, even one that also lacks a letter or a layout.
+- **Is a stroke a ring if it ends only near its start, or runs on past it?** Taken to be no, since the ticket says "ends where it began". Its number can still move along it with a thick brush.
+- **What should a ring's pointer do if ending on its start would hide a dot there?** Rule 14 asks for both. It's taken to stop just short of the dot, still aimed at the start.
 
 ## Rules that must always hold
 In a borrowed block, the strokes, rules and boxes are those of the style that it's borrowed from. The brush is still mine.
@@ -24,6 +25,7 @@ In a borrowed block, the strokes, rules and boxes are those of the style that it
 ## Other rules
 - A variant is the most specific if it applies in only some of the cases in which each other matching variant does. Conditions aren't counted or ranked, and the order in the file never matters. So `vowel ㅗ` beats `vowel ㅗ ㅜ`, but `vowel ㅗ` against `final any` is a tie.
 - That includes cases in which the shape is never drawn. For ㅏ, `as vowel` against `final any` is a tie, though ㅏ is only ever a vowel.
+- A syllable with a tie in my style is never borrowed, even if it also lacks a letter or a layout. The run stops and names the tied rules.
 - A tie stops the output when one of its syllables meets it. One in the `--borrow` style matters only to a syllable that has to be borrowed.
 - A syllable or a mark is borrowed if my style has no layout or rule for it, or one of its letters draws nothing. Borrowing never uses the other style's brush or square, though a mistake in those is still refused.
 - With `--borrow`, each reason that something can't be drawn begins with its style's file name. Mine come first.
@@ -45,7 +47,7 @@ In a borrowed block, the strokes, rules and boxes are those of the style that it
 - On a sheet or in a key, a rule's name that's wider than the page goes on to the next line.
 - A number sits on the first half of its stroke, as near the start as it can. If other numbers are in the way, or it would hide a whole stroke such as a dot, it goes beside it with a pointer to the stroke's start. It overlaps a number or hides a stroke only if there's no room nearby.
 - A ring is a stroke that ends exactly where it began, and isn't a dot. Its number covers its start, even at a junction, or else has a pointer that ends there. No other number goes on or just beside that start, so rings that share one all have pointers. If a number has no room nearby and would land on it, it goes to the square's left margin.
-- Where pointers would cover most of a dot, or of a stroke that's short enough to lie under one, they stop a quarter of a number's radius from its start, and go on past it if they lead elsewhere. That goes for a ring's pointer too, if there's such a dot at the ring's start. A number goes round to a side from which its pointer needs no such break, if it can.
+- Where pointers would cover most of a dot, or of a stroke that's short enough to lie under one, they stop a quarter of a number's radius from its start, and go on past it if they lead elsewhere. Among dots that nearly touch, that can leave little of a pointer. A number goes round to a side from which its pointer needs no such break, if it can.
 - A stroke has no arrowhead if it's a dot or numbers cover it. Where it goes back over its own ink, the arrowhead follows the pass on the longer side of the turn.
 - A part or a layout may have a mark's name. `draw period` always means the part, and a part never stands in for a missing mark.
 - Any of Unicode's line breaks begins a line, in a copybook or a style: LF, CR, a vertical tab, a form feed, U+0085, U+2028 and U+2029. CR followed by LF is one break. A form feed doesn't begin a page. Separate arguments are words on one line.
