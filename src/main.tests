@@ -542,6 +542,7 @@ test "--borrow changes nothing if my style can draw it all" with scenarios {
 }
 
 const open_layout = `layout open when final none { across { 1: draw initial   1: draw vowel } }`
+const closed_layout = `layout closed when final any { down { 2: across { 1: draw initial   1: draw vowel }   1: draw final } }`
 const giyeok = `letter ㄱ { stroke 0,10 to 80,10 to 80,90 }`
 const nieun = `letter ㄴ { stroke 10,10 to 10,90 to 90,90 }`
 const stem = `letter ㅣ { stroke 50,0 to 50,100 }`
@@ -661,5 +662,126 @@ test "a mistake or a tie after a comment and CR is reported" with scenarios {
     tied = run_command("explain mine.hoek 기 --borrow b.hoek")
     expect tied.exit_code == 1 and tied.stdout == ""
     expect tied.stderr.contains("tie\n    ㄱ sweeping (line 4)\n    ㄱ open (line 6)\n")
+  })
+}
+
+const sweeping_style = """
+  {open_layout}
+  {stem}
+  letter ㅏ \{ draw ㅣ   stroke 50,50 to 100,50 }
+  {giyeok}
+  letter ㄱ sweeping when as initial and vowel ㅏ ㅣ \{ stroke 0,0 to 90,0 to 0,100 }
+
+  """
+
+test "a rule for one syllable needs `as initial` to beat a general one that has it" with scenarios {
+  rule = `letter ㄱ ga when initial ㄱ and vowel ㅏ and final none { stroke 0,0 to 90,90 }`
+  stdout = """
+    가 (ㄱㅏ), layout open (line 1)
+       1  initial  ㄱ ga (line 6)
+       2  vowel    ㅏ (line 3) > ㅣ (line 2)
+       3  vowel    ㅏ (line 3)
+
+    기 (ㄱㅣ), layout open (line 1)
+       1  initial  ㄱ sweeping (line 5)
+       2  vowel    ㅣ (line 2)
+
+    """
+  with_tool(() => {
+    write_file("tied", sweeping_style + rule)
+    tied = run_command("explain tied 가")
+    expect tied.exit_code == 1 and tied.stdout == ""
+    expect tied.stderr.contains("tie\n    ㄱ sweeping (line 5)\n    ㄱ ga (line 6)\n")
+
+    write_file("settled", sweeping_style + rule.replace("when", "when as initial and"))
+    expect run_command("explain settled", input: "ㄱㅏㄱㅣ\n") == CommandResult { stdout }
+  })
+}
+
+test "a rule with both of two equal conditions joins their tie" with scenarios {
+  rules = """
+    {closed_layout}
+    {giyeok}
+    letter ㅣ short when final any \{ stroke 50,0 to 50,80 }
+    letter ㅣ stubby when final not none \{ stroke 50,0 to 50,70 }
+    letter ㅣ both when final any and final not none \{ stroke 50,0 to 50,60 }
+    """
+  with_tool(() => {
+    write_file("tied", rules)
+    tied = run_command("sheet tied 긱")
+    expect tied.exit_code == 1 and tied.stdout == ""
+    expect tied.stderr.contains("ㅣ short (line 3)\n    ㅣ stubby (line 4)\n    ㅣ both (line 5)\n")
+  })
+}
+
+test "check lists a missing letter before an unused rule, and fails only for the letter"
+    with scenarios {
+  letters = Set.of(hangul.initials + hangul.vowels + hangul.finals)
+  complete = "{open_layout}\n{closed_layout}\npart spare \{ }\n"
+    + letters.map(letter => "letter {letter} \{ stroke 0,0 to 9,9 }\n").join("")
+  gap = "can't draw 긔 긕 긖 긗 긘 긙 and 526 more: no rule for ㅢ applies\n"
+  note = "note: spare (line 3) is never used\n"
+  with_tool(() => {
+    write_file("complete", complete)
+    expect run_command("check complete")
+      == CommandResult { stdout: "{note}11,172 of 11,172 syllables can be drawn.\n" }
+
+    write_file("lacking", complete.replace("letter ㅢ", "# letter ㅢ"))
+    expect run_command("check lacking") == CommandResult {
+      exit_code: 1,
+      stdout: "{gap}{note}10,640 of 11,172 syllables can be drawn.\n",
+    }
+  })
+}
+
+test "a set that doesn't fit is refused before a misspelling" with scenarios {
+  stderr = "a set of 8 lines doesn't fit on a page, so lower --square, --trace or --blank\n"
+  with_tool(() => {
+    expect run_command("copybook small ㄱㅏㄸ --trace 6") == CommandResult { exit_code: 2, stderr }
+  })
+}
+
+test "what can't be drawn is reported before an --out that leads to the style" with scenarios {
+  with_tool(() => {
+    expect run_command("sheet small 나 -o small")
+      == CommandResult { exit_code: 1, stderr: "can't draw 나: no rule for ㄴ applies\n" }
+    expect read_file("small") == small_style
+  })
+}
+
+test "a picture of a ring and a fine dot is written exactly" with scenarios {
+  rules = """
+    {open_layout}
+    letter ㅇ \{ stroke 50,0 to 0,100 to 100,100 to 50,0 }
+    letter ㅣ \{ stroke 50,50 to 50,50 }
+    """
+  stdout = """
+    <svg xmlns="http://www.w3.org/2000/svg" width="145.91mm" height="108.2mm" viewBox="0 0 145.91 108.2" font-family="sans-serif" stroke-linecap="round" stroke-linejoin="round">
+    <rect width="100%" height="100%" fill="white"/>
+    <g transform="translate(4 4)">
+    <g fill="none" stroke="#d99" stroke-width="0.2"><rect width="100.2" height="100.2"/>
+    <path d="M50.1 0V100.2M0 50.1H100.2" stroke-width="0.1" stroke-dasharray="0.8 1"/></g>
+    <g class="model" fill="none" stroke="#222" stroke-width="0.2">
+    <path d="M29.6,9.1 L9.1,91.1 L50.1,91.1 L29.6,9.1"><title>1: ㅇ (line 2)</title></path>
+    <path d="M70.6,50.1 L70.6,50.1"><title>2: ㅣ (line 3)</title></path>
+    </g>
+    <g class="arrows" fill="white"><path d="M30.74,13.65 L30.85,13.83 L30.77,13.79 L30.72,13.86Z"/></g>
+    <g class="numbers" fill="white" font-weight="bold" text-anchor="middle">
+    <path d="M62.66,50.1 L69.38,50.1" stroke="#d22" stroke-width="0.6"/>
+    <circle cx="29.6" cy="9.1" r="3.61" fill="#d22"/>
+    <text x="29.6" y="11.18" font-size="5.77">1</text>
+    <circle cx="62.66" cy="50.1" r="3.61" fill="#d22"/>
+    <text x="62.66" y="52.18" font-size="5.77">2</text>
+    </g>
+    </g>
+    <text x="108.2" y="8" font-size="2.8" fill="#555">이 (ㅇㅣ), layout open</text>
+    <text x="108.2" y="12" font-size="2.8" fill="#555">1: ㅇ</text>
+    <text x="108.2" y="16" font-size="2.8" fill="#555">2: ㅣ</text>
+    </svg>
+
+    """
+  with_tool(() => {
+    write_file("fine", rules)
+    expect run_command("draw fine 이 --square 100.2 --brush 0.2") == CommandResult { stdout }
   })
 }
