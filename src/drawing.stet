@@ -4,9 +4,10 @@ import markup
 import vectors { Vec2 }
 import ./compiler { Block }
 import ./ink
-import ./numbering { Annotation, Station }
+import ./numbering { Annotation }
 import ./paper { Sizes, number, xy }
 import ./report
+import ./track { Station }
 
 pub const text_size = 2.8
 pub const line_height = 4.0
@@ -89,7 +90,7 @@ fn arrowhead(station: Station, brush: F64) -> Text {
 }
 
 fn numbers(annotations: [Annotation], sizes: Sizes) -> Html {
-  radius = numbering.radius(sizes)
+  radius = sizes.number_radius()
   var pointers = List<Html>(), discs = List<Html>()
   for at, annotation in annotations {
     center = annotation.number_at

@@ -102,9 +102,7 @@ data Model { square: Square, routes: List<List<Stretch>>, brush: F64 }
 fn printed(block: Block, sizes: Sizes) -> Model {
   annotations = numbering.annotate(block.strokes.map(stroke => stroke.trace), sizes)
   for arrow in annotations.filter_map(annotation => annotation.arrow) {
-    expect annotations.all(
-      other => (other.number_at - arrow.spot).length() > numbering.radius(sizes)
-    )
+    expect annotations.all(other => (other.number_at - arrow.spot).length() > sizes.number_radius())
   }
 
   square = viewer.pages(picture([block], sizes))[0].squares[0]

@@ -19,7 +19,9 @@ fn is_at(spot: Spot, x: F64, y: F64) -> Bool { (spot - Vec2 { x, y }).length() <
 fn are_apart(annotations: [Annotation], sizes: Sizes) -> Bool {
   for at, annotation in annotations {
     for earlier in annotations[..at] {
-      if (earlier.number_at - annotation.number_at).length() < 2.0 * radius(sizes) { return false }
+      if (earlier.number_at - annotation.number_at).length() < 2.0 * sizes.number_radius() {
+        return false
+      }
     }
   }
 

@@ -46,6 +46,9 @@ pub fn Sizes.changed(self, new_brush: Millimeters?, new_square: Millimeters?) ->
   Sizes { brush, square }
 }
 
+// The radius of the disc behind a stroke's number.
+pub fn Sizes.number_radius(self) -> F64 { F64(@square) * 0.036 }
+
 pub fn plain(length: Millimeters) -> Text { length.text().without_trailing_zeros() }
 
 // The block is inset by half the brush, so that ink at its very edge is still inside the square.
