@@ -2,10 +2,11 @@
 // that would scale the brush too.
 import markup
 import vectors { Vec2 }
+import ./annotating { Annotation }
 import ./compiler { Block }
 import ./ink
-import ./numbering { Annotation }
 import ./paper { Sizes, number, xy }
+import ./pointing
 import ./report
 import ./track { Station }
 
@@ -66,7 +67,7 @@ pub fn model(block: Block, sizes: Sizes) -> Html {
   claim result.text()
     .starts_with(empty_square(sizes).text() + ink.strokes(block.strokes, :model, sizes).text())
 
-  annotations = numbering.annotate(block.strokes.map(stroke => stroke.trace), sizes)
+  annotations = annotating.annotate(block.strokes.map(stroke => stroke.trace), sizes)
   inked = ink.strokes(block.strokes, :model, sizes)
   "{empty_square(sizes)}{inked}{arrows(annotations, sizes)}{numbers(annotations, sizes)}"
 }
@@ -94,10 +95,10 @@ fn numbers(annotations: [Annotation], sizes: Sizes) -> Html {
   var pointers = List<Html>(), discs = List<Html>()
   for at, annotation in annotations {
     center = annotation.number_at
-    pieces = annotation.pointer(sizes).map(line => "M{xy(line.from)} L{xy(line.to)}")
-    if not pieces.is_empty() {
+    if annotation.pointer is some(pointer) {
+      pieces = pointer.pieces(sizes).map(piece => "M{xy(piece.from)} L{xy(piece.to)}")
       pointers.push("""
-        <path d="{pieces.join(" ")}" stroke="#d22" stroke-width="{number(numbering.pointer_width(sizes))}"/>
+        <path d="{pieces.join(" ")}" stroke="#d22" stroke-width="{number(pointing.width(sizes))}"/>
 
         """)
     }

@@ -100,7 +100,7 @@ test "blocks go down the picture, each with its rules beside it, and nothing ove
 data Model { square: Square, routes: List<List<Stretch>>, brush: F64 }
 
 fn printed(block: Block, sizes: Sizes) -> Model {
-  annotations = numbering.annotate(block.strokes.map(stroke => stroke.trace), sizes)
+  annotations = annotating.annotate(block.strokes.map(stroke => stroke.trace), sizes)
   for arrow in annotations.filter_map(annotation => annotation.arrow) {
     expect annotations.all(other => (other.number_at - arrow.spot).length() > sizes.number_radius())
   }

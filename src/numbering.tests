@@ -1,5 +1,6 @@
+import ./annotating { Annotation, annotate }
 import ./compiler
-import ./geometry { Point }
+import ./geometry { Point, Trace }
 import ./hangul
 import ./parser
 import ./samples { Sketches }
@@ -51,7 +52,7 @@ test "a number stays on the first half of a stroke that ends in a hook" {
   var hooked = line(0, 0, 10, 0)
   hooked.segments.push(:quadratic(Point { x: 110_000, y: 0 }, Point { x: 110_000, y: 20_000 }))
   [_, second] = annotate([line(0, 0, 0, 100), hooked], large) else panic("two strokes")
-  expect second.pointer_to is some(start) and is_at(start, 10.0, 10.0)
+  expect second.pointer is some(pointer) and is_at(pointer.way.to, 10.0, 10.0)
 }
 
 type Entry = Int where 0 <= it <= 25
@@ -94,7 +95,9 @@ test "a thick brush doesn't carry the arrowhead back to a stroke's entry" {
 test "dots in one place have no arrows, and their numbers point to them" {
   found = annotate(List.filled(5, line(0, 0, 0, 0)), large)
   expect are_apart(found, large) and found.all(annotation => annotation.arrow is none)
-  expect found.all(annotation => annotation.pointer_to is some(dot) and is_at(dot, 10.0, 10.0))
+  expect found.all(
+    annotation => annotation.pointer is some(pointer) and is_at(pointer.way.to, 10.0, 10.0)
+  )
 }
 
 test "any strokes can be numbered, within the square" (traces: List<Trace>, sizes: Sizes) {

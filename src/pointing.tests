@@ -1,10 +1,10 @@
 import vectors { Vec2 }
 
-fn across(from: F64, to: F64) -> Line {
-  Line { from: Vec2 { x: from, y: 0.0 }, to: Vec2 { x: to, y: 0.0 } }
+fn across(from: F64, to: F64) -> Span {
+  Span { from: Vec2 { x: from, y: 0.0 }, to: Vec2 { x: to, y: 0.0 } }
 }
 
-fn pieces(spots: [(F64, F64)]) -> List<Line> {
+fn pieces(spots: [(F64, F64)]) -> List<Span> {
   across(0.0, 64.0).around(spots.map(((x, y)) => Vec2 { x, y }), 5.0)
 }
 
