@@ -2,6 +2,7 @@
 import vectors { Vec2 }
 import ./paper { Sizes, Spot }
 import ./pointing { Span }
+import ./rings { RingRule }
 import ./track { Track, clearest }
 
 pub data Number {
@@ -9,8 +10,15 @@ pub data Number {
   way_to_start: Span?,  // where a pointer has to go, if the number isn't on its stroke
 }
 
+// The least distance between two numbers' centers, in radii. At 2 their discs would touch.
+const number_spacing = 2.05
+
+// Spots beside a stroke are tried on circles around its start, which are this many radii apart.
+// The first is two of these steps out, which just clears another number that's on the start.
+const circle_spacing = 1.1
+
+const circles_tried = 6
 const directions_tried = 12
-const distances_tried = 6
 
 // Returns one number for each stroke, in the same order. Earlier strokes have the first choice.
 pub fn place_all(tracks: [Track], sizes: Sizes) -> List<Number> {
@@ -27,74 +35,54 @@ pub fn place_all(tracks: [Track], sizes: Sizes) -> List<Number> {
 fn place_number(tracks: [Track], at: Size, placed: [Number], sizes: Sizes) -> Number {
   claim if result.way_to_start is some(way) { identical(way.to, tracks[at].start) }
 
-  if free_spot_on(tracks, at, placed, sizes) is some(spot) {
-    return Number { center: spot, way_to_start: none }
+  // A number goes on the first half of its stroke, as early as it can. It avoids other strokes,
+  // since a number at a junction could belong to either.
+  ring_rule = RingRule(tracks, at, sizes)
+  free = tracks[at].first_half()
+    .filter(spot => has_room(spot, tracks, placed, sizes) and ring_rule.allows(spot))
+  if clearest(free, tracks, at, sizes) is some(best)
+      and ring_rule.choose(free[best], free) is some(center) {
+    return Number { center, way_to_start: none }
   }
 
-  beside = free_spot_near(tracks, at, placed, sizes) else crowded_spot(tracks, at, sizes)
-  Number { center: beside, way_to_start: Span { from: beside, to: tracks[at].start } }
-}
-
-// A number goes on the first half of its stroke, as early as it can. It avoids other strokes, since
-// a number at a junction could belong to either. But it matters more to show where a ring starts.
-fn free_spot_on(tracks: [Track], at: Size, placed: [Number], sizes: Sizes) -> Spot? {
-  track = tracks[at]
-  free = track.first_half().filter(spot => has_room(spot, tracks, at, placed, sizes))
-  best = free[try clearest(free, tracks, at, sizes)]
-  if not track.is_ring or covers(best, track.start, sizes) { return best }
-  free.first_where(spot => covers(spot, track.start, sizes))
-}
-
-fn covers(number_at: Spot, spot: Spot, sizes: Sizes) -> Bool {
-  (number_at - spot).length() <= max(sizes.number_radius() - paper.written_error, 0.0)
-}
-
-// If the whole neighborhood is full, a number that overlaps another is better than a missing one.
-// It still keeps off other rings' starts, which the square's blank margin always does.
-fn crowded_spot(tracks: [Track], at: Size, sizes: Sizes) -> Spot {
   start = tracks[at].start
-  if is_by_other_ring(start, tracks, at, sizes) {
-    Vec2 { x: sizes.number_radius(), y: start.y }
-  } else {
-    start
-  }
+  beside = spot_beside(
+    start,
+    tracks,
+    sizes,
+    spot => has_room(spot, tracks, placed, sizes) and ring_rule.allows(spot),
+  )
+
+  // If the whole neighborhood is full, a number that overlaps another is better than a missing one.
+  center = beside else ring_rule.moved_clear(start)
+  Number { center, way_to_start: Span { from: center, to: start } }
 }
 
-// Whether a number at `spot` would be apart from the others, and leave some of each stroke showing.
-// Discs that don't touch can't cover a stroke between them, so it's enough to try this one.
-fn has_room(spot: Spot, tracks: [Track], own: Size, placed: [Number], sizes: Sizes) -> Bool {
-  is_free(spot, placed, 2.05 * sizes.number_radius())
-    and not is_by_other_ring(spot, tracks, own, sizes)
-    and not tracks.any(track => track.is_within(sizes.number_radius(), spot))
-}
-
-// A number on or just beside another ring's start would hide the end of that ring's pointer.
-fn is_by_other_ring(spot: Spot, tracks: [Track], own: Size, sizes: Sizes) -> Bool {
-  reach = 1.25 * sizes.number_radius()
-  for at, track in tracks {
-    if at != own and track.is_ring and (track.start - spot).length() < reach { return true }
-  }
-
-  false
-}
-
-fn free_spot_near(tracks: [Track], at: Size, placed: [Number], sizes: Sizes) -> Spot? {
-  center = tracks[at].start
-  reach = sizes.number_radius()
+// Returns the nearest usable spot from which a pointer needs no break, or else just the nearest.
+fn spot_beside(start: Spot, tracks: [Track], sizes: Sizes, is_usable: fn(Spot) -> Bool) -> Spot? {
+  radius = sizes.number_radius()
   var second_best: Spot? = none
-  for distance in 1..=distances_tried {
+  for circle in 1..=circles_tried {
+    distance = F64(circle + 1) * circle_spacing * radius
     for turn in 0..directions_tried {
       angle = (360.0 * F64(turn) / F64(directions_tried)).to_radians()
-      spot = center - Vec2 { x: angle.cos(), y: angle.sin() }.scale(F64(distance + 1) * 1.1 * reach)
+      spot = start - Vec2 { x: angle.cos(), y: angle.sin() }.scale(distance)
       is_in_square =
-        reach <= min(spot.x, spot.y) and max(spot.x, spot.y) <= F64(sizes.square) - reach
-      if not (is_in_square and has_room(spot, tracks, at, placed, sizes)) { continue }
-      if not pointing.is_obstructed(Span { from: spot, to: center }, tracks, sizes) { return spot }
+        radius <= min(spot.x, spot.y) and max(spot.x, spot.y) <= F64(sizes.square) - radius
+      if not (is_in_square and is_usable(spot)) { continue }
+      if not pointing.is_obstructed(Span { from: spot, to: start }, tracks, sizes) { return spot }
       if second_best is none { second_best = spot }
     }
   }
 
   second_best
+}
+
+// Whether a number at `spot` would be apart from the others, and leave some of each stroke showing.
+// Discs that don't touch can't cover a stroke between them, so it's enough to try this one.
+fn has_room(spot: Spot, tracks: [Track], placed: [Number], sizes: Sizes) -> Bool {
+  is_free(spot, placed, number_spacing * sizes.number_radius())
+    and not tracks.any(track => track.is_within(sizes.number_radius(), spot))
 }
 
 // Whether a spot is at least `distance` from the center of every number.
