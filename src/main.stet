@@ -58,6 +58,19 @@ Output is cli.Cli {
 // The ways that a run can fail. Each holds the message for the user.
 type Failure = mistake(Text) | cannot_start(Text) | write_failed(Text)
 
+// The teacher's own style, and any that she borrows from.
+type StyleFiles { own: cli.File, lender: cli.File? }
+
+fn Command.style_files(self) -> StyleFiles {
+  match self {
+    :sheet(own, _, _, borrow)
+      | :copybook(own, _, _, borrow, _)
+      | :draw(own, _, _, borrow)
+      | :explain(own, _, borrow) => StyleFiles { own, lender: borrow.from }
+    :check(own) => StyleFiles { own, lender: none }
+  }
+}
+
 fn read_style(file: cli.File) -> Style {
   text = io.read_text(file.path()) catch e { fail Failure.cannot_start(e.unquoted()) }
   parser.parse(text) catch e {
@@ -65,14 +78,12 @@ fn read_style(file: cli.File) -> Style {
   }
 }
 
-// The teacher's own style, and any that she borrows from.
-type Styles { own: StyleFile, lender: StyleFile? }
-type StyleFile { file: cli.File, style: Style }
+type Styles { files: StyleFiles, own: Style, lender: Style? }
 
-fn read_styles(file: cli.File, borrow: Borrow) -> Styles {
-  own = StyleFile { file, style: read_style(file) }
-  other = borrow.from else return Styles { own, lender: none }
-  Styles { own, lender: StyleFile { file: other, style: read_style(other) } }
+fn read_styles(files: StyleFiles) -> Styles {
+  own = read_style(files.own)
+  lender = files.lender else return Styles { files, own, lender: none }
+  Styles { files, own, lender: read_style(lender) }
 }
 
 // Returns the text to draw.
@@ -97,19 +108,19 @@ fn syllables_in(lesson: Str) -> List<Sign> {
 fn compile_all(styles: Styles, signs: [Sign]) -> List<Block> {
   claim if succeeds {
     result.size == signs.size and every at in 0..signs.size {
-      borrowing.block_for(styles.own.style, styles.lender?.style, signs[at]) returns block
+      borrowing.block_for(styles.own, styles.lender, signs[at]) returns block
         and block == result[at]
     }
   }
 
   claim if fails {
     any sign in signs {
-      not borrowing.block_for(styles.own.style, styles.lender?.style, sign) returns _
+      not borrowing.block_for(styles.own, styles.lender, sign) returns _
     }
   }
 
-  own = styles.own.style
-  lender = styles.lender?.style
+  own = styles.own
+  lender = styles.lender
   var blocks = List<Block>(), refusals = Map<Sign, Refusal>()
   for at, sign in signs {
     invariant if refusals.is_empty() {
@@ -128,7 +139,7 @@ fn compile_all(styles: Styles, signs: [Sign]) -> List<Block> {
 
   if refusals.is_empty() { return blocks }
   fail Failure.mistake(
-    borrowing.describe(refusals, styles.own.file.text(), styles.lender?.file.text())
+    borrowing.describe(refusals, styles.files.own.text(), styles.files.lender?.text())
   )
 }
 
@@ -141,13 +152,13 @@ fn Output.sizes(self, style: Style) -> Sizes {
 }
 
 fn render(styles: Styles, syllables: [Text], output: Output, renderer: fn([Block], Sizes) -> Text) {
-  sizes = output.sizes(styles.own.style)
+  sizes = output.sizes(styles.own)
   lesson = read_lesson(syllables)
   write(renderer(compile_all(styles, syllables_in(lesson)), sizes), output, styles)
 }
 
 fn make_copybook(styles: Styles, text: [Text], output: Output, practice: Practice) {
-  sizes = output.sizes(styles.own.style)
+  sizes = output.sizes(styles.own)
   ruling = Ruling { sizes, traced: practice.trace, blank: practice.blank, is_down: practice.down }
   if ruling.sets_per_page() == 0 {
     fail Failure.cannot_start(
@@ -172,34 +183,48 @@ fn make_copybook(styles: Styles, text: [Text], output: Output, practice: Practic
 
 fn write(text: Str, output: Output, styles: Styles) {
   out = output.out?.path() else return print(text)
-  protect_styles(out, styles.own.file, styles.lender?.file)
+  protect_styles(out, styles.files)
   io.save_or_print(out, add => add(text)) catch e { fail Failure.write_failed(e.unquoted()) }
 }
 
-// Fails if `out` leads to either style.
-fn protect_styles(out: Path, own: cli.File, lender: cli.File?) {
-  if leads_to(out, own) { fail Failure.cannot_start("--out would overwrite the style") }
-  if lender is some(other) and leads_to(out, other) {
-    fail Failure.cannot_start("--out would overwrite the style to borrow from")
+// Two checks keep --out from overwriting an input. They run at different times because their
+// refusals rank differently: standard input's comes before any other fault, and a style's last.
+
+// Runs before anything is read, and even if standard input won't be.
+fn protect_input(output: Output, files: StyleFiles) {
+  out = output.out?.path() else return
+  is_input = is_input_file(out) catch e { fail Failure.write_failed(e.unquoted()) }
+  if is_input {
+    name = style_at(out, files) else "the syllables"
+    fail Failure.cannot_start("--out would overwrite {name}")
   }
 }
 
-fn leads_to(out: Path, file: cli.File) -> Bool {
-  io.is_same_file(out, file.path()) catch e { fail Failure.write_failed(e.unquoted()) }
+// Runs just before the output is saved.
+fn protect_styles(out: Path, files: StyleFiles) {
+  if style_at(out, files) is some(name) {
+    fail Failure.cannot_start("--out would overwrite {name}")
+  }
 }
 
-// Fails if --out leads to the file on standard input, whether or not that would be read.
-fn protect_input(output: Output, own: cli.File, borrow: Borrow) {
-  out = output.out?.path() else return
-  if not (is_input_file(out) catch e { fail Failure.write_failed(e.unquoted()) }) { return }
+// Returns what a refusal calls the style that `path` leads to, if there is one.
+fn style_at(path: Path, files: StyleFiles) -> Text? {
+  {
+    if io.is_same_file(path, files.own.path()) { return "the style" }
+    if files.lender is some(lender) and io.is_same_file(path, lender.path()) {
+      return "the style to borrow from"
+    }
+  } catch e {
+    fail Failure.write_failed(e.unquoted())
+  }
 
-  // That file may be a style, too.
-  protect_styles(out, own, borrow.from)
-  fail Failure.cannot_start("--out would overwrite the syllables")
+  none
 }
 
+// Whether `path` leads to an ordinary file that's on standard input, as after `< lesson`.
 fn is_input_file(path: Path) -> Bool {
-  // The port needs no /dev/stdin, but only knows a file that's unread and isn't open for writing.
+  // There are two ways to find that file. `Stdin.stat_file` works on any system, but not once some
+  // of the file has been read, or if it's open for writing. /dev/stdin works then, if it exists.
   input = if Stdin.stat_file() is :ok(stat) {
     stat
   } else {
@@ -231,25 +256,22 @@ fn run(command: Command) -> u8 {
   claim before io.save_or_print(_, _) { protect_input returned _ and protect_styles returned _ }
   claim never uses files except [io.read_text, io.stat, io.is_same_file, io.save_or_print]
 
-  if command is :sheet(file, _, output, borrow)
-      | :draw(file, _, output, borrow)
-      | :copybook(file, _, output, borrow, _) {
-    protect_input(output, file, borrow)
+  files = command.style_files()
+  if command is :sheet(_, _, output, _) | :draw(_, _, output, _) | :copybook(_, _, output, _, _) {
+    protect_input(output, files)
   }
 
+  styles = read_styles(files)
   match command {
-    :sheet(file, syllables, output, borrow) =>
-      render(read_styles(file, borrow), syllables, output, sheet.document)
-    :copybook(file, text, output, borrow, practice) =>
-      make_copybook(read_styles(file, borrow), text, output, practice)
-    :draw(file, syllables, output, borrow) =>
-      render(read_styles(file, borrow), syllables, output, drawing.picture)
-    :explain(file, syllables, borrow) => {
-      blocks = compile_all(read_styles(file, borrow), syllables_in(read_lesson(syllables)))
+    :sheet(_, syllables, output, _) => render(styles, syllables, output, sheet.document)
+    :copybook(_, text, output, _, practice) => make_copybook(styles, text, output, practice)
+    :draw(_, syllables, output, _) => render(styles, syllables, output, drawing.picture)
+    :explain(_, syllables, _) => {
+      blocks = compile_all(styles, syllables_in(read_lesson(syllables)))
       print(blocks.map(report.explanation).join("\n"))
     }
-    :check(file) => {
-      found = survey.survey(read_style(file))
+    :check(_) => {
+      found = survey.survey(styles.own)
       print(found.summary())
       if not found.problems.is_empty() { return 1 }
     }
