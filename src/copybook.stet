@@ -3,9 +3,9 @@ import markup
 import ./breaking { Line }
 import ./compiler { Block }
 import ./drawing
+import ./paging { Pages }
 import ./passage { Paragraph, Sign }
 import ./ruling { Ruling }
-import ./sheet
 
 // Each page has its lines of text in reading order, one for each set.
 pub type Copybook { ruling: Ruling, pages: List<List<Line>> }
@@ -49,7 +49,10 @@ pub fn Copybook.plan(self) -> Text {
 // `blocks` has one for each different sign in the text, in the order that the key lists them.
 pub fn Copybook.document(self, blocks: [Block]) -> Text {
   by_sign = Map.of(blocks, block => (block.sign, block))
-  sheet.document_with_key(@pages.map(page => draw_page(page, by_sign, @ruling)), blocks)
+  var printed = Pages()
+  for page in @pages { printed.add_page(draw_page(page, by_sign, @ruling)) }
+  for block in blocks { printed.add_group(paging.caption(block)) }
+  printed.into_document()
 }
 
 fn draw_page(page: [Line], blocks: Map<Sign, Block>, ruling: Ruling) -> Html {

@@ -5,8 +5,11 @@ import ./geometry { Fraction, Point }
 pub type Millimeters = Decimal(2)
 
 // An A4 page is this wide and this high between its margins.
-pub const widest_square: Millimeters = 180
+pub const usable_width: Millimeters = 180
 pub const usable_height: Millimeters = 264
+
+// A square has to fit across the page.
+const widest_square = usable_width
 
 // The brush's width, and the side of the square that holds a syllable.
 pub data Sizes { brush: Millimeters, square: Millimeters } where 0 < brush < square <= widest_square

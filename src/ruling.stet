@@ -14,7 +14,7 @@ pub fn Ruling.lines_per_set(self) -> Size { 1 + @traced + @blank }
 pub fn Ruling.squares_per_line(self) -> Size {
   claim is_as_many_as_fit(result, @sizes.square.units, if @is_down { 264_00 } else { 180_00 })
 
-  room = if @is_down { paper.usable_height } else { paper.widest_square }
+  room = if @is_down { paper.usable_height } else { paper.usable_width }
   room.units / @sizes.square.units
 }
 
@@ -26,7 +26,7 @@ pub fn Ruling.sets_per_page(self) -> Size {
     if @is_down { 180_00 } else { 264_00 },
   )
 
-  room = if @is_down { paper.widest_square } else { paper.usable_height }
+  room = if @is_down { paper.usable_width } else { paper.usable_height }
   room.units / (@lines_per_set() * @sizes.square.units)
 }
 
@@ -45,7 +45,7 @@ pub fn Ruling.corner(self, set: Size, line: Size, square: Size) -> Corner {
   side = @sizes.square
   if @is_down {
     from_right = (set + 1) * @lines_per_set() - line
-    Corner { x: paper.widest_square - side * from_right, y: side * square }
+    Corner { x: paper.usable_width - side * from_right, y: side * square }
   } else {
     Corner { x: side * square, y: side * (set * @lines_per_set() + line) }
   }

@@ -1,6 +1,7 @@
 import ./hangul
 import ./paper { Millimeters }
 import ./parser
+import ./report
 import ./samples { Blocks, SheetSizes }
 import ./viewer { Page }
 
