@@ -162,7 +162,7 @@ fn model_choice(scopes: [List<Case>], case: Case) -> List<Text> {
     is_beaten = scopes.any(
       other => other.has(case) and other.size < scope.size and other.all(each => scope.has(each))
     )
-    if scope.has(case) and not is_beaten { names.push("mark v{at}") }
+    if scope.has(case) and not is_beaten { names.push("tick v{at}") }
   }
 
   names
@@ -173,7 +173,7 @@ type Variants = List<(Clause?, Clause?)> where 1 <= it.size <= 5
 test "variants are chosen as a plain model chooses them" (drawn: Variants) {
   var text = `layout a when final none { draw initial draw vowel }`, scopes = List<List<Case>>()
   text.add(`layout b when final any { draw initial draw vowel draw final }`)
-  for letter in "ㄱㄴㅗㅜㅏ".chars { text.add("letter {letter} \{ draw mark }") }
+  for letter in "ㄱㄴㅗㅜㅏ".chars { text.add("letter {letter} \{ draw tick }") }
   for at, (first, second) in drawn {
     clauses = [first, second].filter_map(clause => clause)
     condition: Text = if clauses.is_empty() {
@@ -182,7 +182,7 @@ test "variants are chosen as a plain model chooses them" (drawn: Variants) {
       "when " + clauses.map(clause => clause.words).join(" and ")
     }
 
-    text.add("part mark v{at} {condition} \{ stroke 0,0 to 9,9 }")
+    text.add("part tick v{at} {condition} \{ stroke 0,0 to 9,9 }")
     scopes.push(cases_of(clauses))
   }
 

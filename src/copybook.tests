@@ -67,11 +67,11 @@ fn square_at(page: Page, ruling: Ruling, set: Int, line: Int, at: Int) -> read S
 }
 
 fn expect_square(square: Square, block: Block?, line: Int, ruling: Ruling) {
-  layers = Set.of(square.marks.map(mark => Text(mark.get("class")))).keys()
+  layers = Set.of(square.elements.map(element => Text(element.get("class")))).keys()
   if block is some(written) and line == 0 {
     expect layers == ["", "model", "arrows", "numbers"]
     samples.expect_ink(square, "model", written, ruling.sizes)
-    expect square.marks_of("numbers", "text").map(number => copy number.text)
+    expect square.elements_of("numbers", "text").map(number => copy number.text)
       == List.filled_by(written.strokes.size, at => "{at + 1}")
   } else if block is some(written) and line <= ruling.traced {
     expect layers == ["", "tracing"]

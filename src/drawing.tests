@@ -119,7 +119,7 @@ data Arrow { center: Spot, heading: Spot }
 
 // An arrowhead points away from its barbs, and has its notch between them and its tip.
 fn Model.arrows(self) -> List<Arrow> {
-  [heads] = @square.marks_of("arrows", "path") else panic("one path has the arrowheads")
+  [heads] = @square.elements_of("arrows", "path") else panic("one path has the arrowheads")
   expect heads.get("fill") == "white"
   heads.commands().chunks(5).map(outline => {
     expect outline.map(step => copy step.letter) == ["M", "L", "L", "L", "Z"]
@@ -146,7 +146,7 @@ fn Model.follows(self, arrow: Arrow, route: [Stretch], alignment: F64) -> Bool {
 
 fn Model.expect_arrows(self, alignment: F64) {
   heads = @arrows()
-  discs = @square.marks_of("numbers", "circle")
+  discs = @square.elements_of("numbers", "circle")
   expect heads.size <= @routes.size
   for arrow in heads {
     expect @routes.any(route => @follows(arrow, route, alignment))
@@ -168,8 +168,8 @@ fn Model.expect_arrows(self, alignment: F64) {
   }
 
   // White only shows if it's painted after the ink.
-  expect @square.marks
-    .map(mark => mark.get("class"))
+  expect @square.elements
+    .map(element => element.get("class"))
     .filter(class => class != "")
     .is_sorted_by(
       class => ["model", "arrows", "numbers"].find(class) else panic("an unknown layer")
@@ -229,7 +229,7 @@ fn Model.leads(self, pointer: [Command], number: Spot, route: [Stretch]) -> Bool
   is_at_start = (spots[spots.size - 1] - way.to).max_abs_component() <= samples.rounding
   if spots.size == 2 and is_at_start { return true }
 
-  radius = @square.marks_of("numbers", "circle")[0].length("r")
+  radius = @square.elements_of("numbers", "circle")[0].length("r")
   reach = @brush / 2.0 + radius / 12.0 + 0.04
   dots = @routes.filter(other => other.all(stretch => way.distance_to(stretch.to) <= reach))
   gap_ends = if is_at_start { spots[1..spots.size - 1] } else { spots[1..] }
@@ -245,9 +245,9 @@ fn Model.is_on_first_half(self, route: [Stretch], spot: Spot) -> Bool {
 }
 
 fn Model.expect_numbers(self) {
-  discs = @square.marks_of("numbers", "circle")
-  digits = @square.marks_of("numbers", "text")
-  pointers = @square.marks_of("numbers", "path").map(pointer => pointer.commands())
+  discs = @square.elements_of("numbers", "circle")
+  digits = @square.elements_of("numbers", "text")
+  pointers = @square.elements_of("numbers", "path").map(pointer => pointer.commands())
   expect discs.size == @routes.size and digits.size == @routes.size
   for pointer in pointers {
     expect pointer.chunks(2).all(piece => piece.map(step => copy step.letter) == ["M", "L"])
@@ -276,7 +276,7 @@ fn Model.expect_numbers(self) {
 }
 
 fn Model.has_overlapping_numbers(self) -> Bool {
-  discs = @square.marks_of("numbers", "circle")
+  discs = @square.elements_of("numbers", "circle")
   for at, disc in discs {
     least = 2.0 * disc.length("r") - 5.0 * samples.rounding
     if discs[..at].any(other => (other.position() - disc.position()).length() < least) {
@@ -315,7 +315,7 @@ test "some of every stroke shows, whichever numbers are near it" (
   sizes: Sizes,
 ) {
   shown = printed(shrunk(sketches, each(50_000, 200_000, geometry.whole)), sizes)
-  discs = shown.square.marks_of("numbers", "circle")
+  discs = shown.square.elements_of("numbers", "circle")
   for route in shown.routes {
     spots = [route[0].from] + route.map(stretch => stretch.to)
     expect spots.any(
@@ -328,7 +328,7 @@ test "some of every stroke shows, whichever numbers are near it" (
 
 test "a dot isn't hidden under its number" {
   shown = printed(samples.block([samples.line(5, 5, 5, 5)]), Sizes { brush: 2, square: 36 })
-  [disc] = shown.square.marks_of("numbers", "circle") else panic("one number")
+  [disc] = shown.square.elements_of("numbers", "circle") else panic("one number")
   expect (disc.position() - shown.routes[0][0].from).length() > disc.length("r") + shown.brush / 2.0
   shown.expect_numbers()
 }
@@ -338,7 +338,7 @@ test "crowded numbers point to their own strokes, and none is left out" {
   (count, must_overlap) = each((24, false), (150, true))
   shown = printed(samples.block(List.filled_by(count, at => corners[at % 3])), paper.usual_sizes)
   shown.expect_numbers()
-  expect shown.square.marks_of("numbers", "path").size >= count - 6
+  expect shown.square.elements_of("numbers", "path").size >= count - 6
   expect shown.has_overlapping_numbers() == must_overlap
 }
 
@@ -350,13 +350,13 @@ test "numbers, pointers and rule names can be seen on white paper" {
 
   // Each number fills most of its disc.
   square = page.squares[0]
-  discs = square.marks_of("numbers", "circle")
+  discs = square.elements_of("numbers", "circle")
   expect discs.all(disc => disc.get("fill") == "#d22" and disc.length("r") >= 1.25)
-  for at, digits in square.marks_of("numbers", "text") {
+  for at, digits in square.elements_of("numbers", "text") {
     expect 1.2 < digits.length("font-size") / discs[at].length("r") < 1.7
   }
 
-  pointers = square.marks_of("numbers", "path")
+  pointers = square.elements_of("numbers", "path")
   expect pointers.size == 12
   expect pointers.all(line => line.get("stroke") == "#d22" and line.length("stroke-width") >= 0.2)
 }
@@ -390,7 +390,7 @@ test "the studio style's marks are numbered, and no arrowhead covers a dot" {
 test "with a thick brush, the number of a ring under a bar is still on its start" {
   block = compiler.compile(parser.parse(studio_text), hangul.read_syllables("좋")[0])
   shown = printed(block, Sizes { brush: 4, square: 60 })
-  disc = shown.square.marks_of("numbers", "circle")[6]
+  disc = shown.square.elements_of("numbers", "circle")[6]
   expect (disc.position() - shown.routes[6][0].from).length() < disc.length("r")
 }
 
@@ -401,8 +401,8 @@ fn is_ring(route: [Stretch]) -> Bool {
 
 // Discs are painted over pointers, in the same red, so a pointer's end has to be clear of them all.
 fn Model.expect_ring_starts(self) {
-  discs = @square.marks_of("numbers", "circle")
-  pointers = @square.marks_of("numbers", "path").map(pointer => pointer.commands())
+  discs = @square.elements_of("numbers", "circle")
+  pointers = @square.elements_of("numbers", "path").map(pointer => pointer.commands())
   for at, route in @routes {
     if not is_ring(route) { continue }
     (start, center, radius) = (route[0].from, discs[at].position(), discs[at].length("r"))
@@ -457,7 +457,7 @@ test "the studio style's rings show their starts at any sizes" (sizes: Sizes) {
 // The share of a round patch of ink that no pointer is painted over, by a grid of points in it.
 fn Model.share_showing(self, dot: Spot, width: F64) -> F64 {
   var lines = List<(Stretch, F64)>()
-  for pointer in @square.marks_of("numbers", "path") {
+  for pointer in @square.elements_of("numbers", "path") {
     for piece in pointer.commands().chunks(2) {
       line = Stretch { from: piece[0].points[0], to: piece[1].points[0], along: 0.0 }
       lines.push((line, pointer.length("stroke-width") / 2.0))
@@ -479,7 +479,7 @@ fn Model.share_showing(self, dot: Spot, width: F64) -> F64 {
 
 // Where a stroke's ink is written to begin.
 fn Model.start_of(self, at: Size) -> Spot {
-  @square.marks_of("model", "path")[at].commands()[0].points[0]
+  @square.elements_of("model", "path")[at].commands()[0].points[0]
 }
 
 test "the studio style's dots show with a very fine brush" {
@@ -494,7 +494,7 @@ test "the studio style's dots show with a very fine brush" {
 fn Model.expect_dots(self) {
   for at, route in @routes {
     if route[route.size - 1].along > 0.0 { continue }
-    middle = min(@brush, 3.0 * @square.marks_of("numbers", "path")[0].length("stroke-width"))
+    middle = min(@brush, 3.0 * @square.elements_of("numbers", "path")[0].length("stroke-width"))
     dot = @start_of(at)
     expect @share_showing(dot, @brush) > 1.0 / 3.0 or @share_showing(dot, middle) == 1.0
   }
@@ -554,7 +554,7 @@ test "no pointer hides a short stroke by lying along it" {
 test "a pointer goes all the way to a dot that it can't hide" {
   shown =
     printed(samples.block([samples.line(5, 5, 5, 5)]), Sizes { brush: each(0.5, 2), square: 36 })
-  [pointer] = shown.square.marks_of("numbers", "path") else panic("one pointer")
+  [pointer] = shown.square.elements_of("numbers", "path") else panic("one pointer")
   expect pointer.commands().last()?.points == [shown.start_of(0)]
 }
 
@@ -562,8 +562,8 @@ test "each of a row of fine dots has a pointer in one piece, which ends next to 
   dots = List.filled_by(3, at => samples.line(5 + at, 9, 5 + at, 9))
   sizes = Sizes { brush: each(0.2, 0.4), square: 36 }
   shown = printed(shrunk(dots, each(250_000, 400_000)), sizes)
-  discs = shown.square.marks_of("numbers", "circle")
-  pointers = shown.square.marks_of("numbers", "path")
+  discs = shown.square.elements_of("numbers", "circle")
+  pointers = shown.square.elements_of("numbers", "path")
   expect pointers.size == 3
   for at, pointer in pointers {
     [_, end] = pointer.commands().flat_map(step => copy step.points) else panic("one piece")

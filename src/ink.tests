@@ -31,7 +31,7 @@ fn expect_sheet_ink(blocks: [Block], sizes: Sizes) {
     }
 
     for square in exercise[1 + each_has / 2..] {
-      expect square.marks.all(mark => mark.get("class") == "")
+      expect square.elements.all(element => element.get("class") == "")
     }
   }
 }

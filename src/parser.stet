@@ -180,7 +180,9 @@ fn Parser.variant(edit self, shape: Str, start: Size) -> Rule<Step> {
   rule
 }
 
-// Sheets name the rule behind each shape, so no two rules may share a name.
+// Sheets name the rule behind each shape, so a name can't be repeated among `others`: the layouts,
+// or the variants of one letter or part. A layout may have a part's name, since it's always shown
+// as a layout.
 fn Parser.new_source<T>(self, name: Str, start: Size, others: [Rule<T>]) -> Source {
   if others.first_where(other => other.source.name == name) is some(other) {
     message = "{name} is already on line {other.source.line}, so give this one another name"

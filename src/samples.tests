@@ -93,20 +93,20 @@ fn on_paper(millionths: Int, sizes: Sizes) -> F64 {
 }
 
 pub fn expect_ink(square: Square, class: Str, block: Block, sizes: Sizes) {
-  paths = square.marks_of(class, "path")
+  paths = square.elements_of(class, "path")
   expect square.side == F64(sizes.square) and paths.size == block.strokes.size
-  for at, mark in paths {
-    expect Millimeters.read(mark.get("stroke-width")) == sizes.brush
+  for at, path in paths {
+    expect Millimeters.read(path.get("stroke-width")) == sizes.brush
 
     // With these, the ink is just what a round brush of that width would leave, even for a dot.
-    expect mark.get("stroke-linecap") == "round" and mark.get("stroke-linejoin") == "round"
-    expect mark.get("fill") == "none" and mark.get("stroke-dasharray") == ""
-    expect mark.get("stroke") == if class == "model" { "#222" } else { "#ddd" }
+    expect path.get("stroke-linecap") == "round" and path.get("stroke-linejoin") == "round"
+    expect path.get("fill") == "none" and path.get("stroke-dasharray") == ""
+    expect path.get("stroke") == if class == "model" { "#222" } else { "#ddd" }
     if class == "model" {
-      expect mark.text == "{at + 1}: {block.strokes[at].sources[0].name} (line 1)"
+      expect path.text == "{at + 1}: {block.strokes[at].sources[0].name} (line 1)"
     }
 
-    found = mark.commands()
+    found = path.commands()
     wanted = commands(block.strokes[at].trace, square.corner, sizes)
     expect found.map(step => (copy step.letter, step.points.size))
       == wanted.map(step => (copy step.letter, step.points.size))

@@ -79,7 +79,9 @@ fn in_reading_order(pages: [Page]) -> Text {
     squares = page.squares.map(
       square => (
         square.corner,
-        Text(if square.marks.any(mark => mark.get("class") == "arrows") { "■" } else { "□" }),
+        Text(
+          if square.elements.any(element => element.get("class") == "arrows") { "■" } else { "□" }
+        ),
       )
     )
     labels = page.labels.map(label => (label.position(), copy label.text))

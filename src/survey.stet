@@ -1,4 +1,6 @@
 // Tries a style on every syllable, to find its ties, its gaps and the rules that are never used.
+// `check` reports those. Borrowing relies on the same search, through `first_tie`, so that it never
+// borrows a syllable whose tie is hidden behind a gap.
 import ./compiler { Problem, Subject }
 import ./hangul { Place, Syllable }
 import ./passage { Sign }

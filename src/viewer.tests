@@ -6,17 +6,17 @@ import vectors { Vec2 }
 import ./paper { Spot }
 
 // Something that's painted. Its attributes include those of the groups around it.
-pub data Mark { tag: Text, origin: Spot, attributes: Map<Text, Text>, text: Text = "" }
+pub data Element { tag: Text, origin: Spot, attributes: Map<Text, Text>, text: Text = "" }
 
-// A practice square, with the marks inside it in the order that they're painted.
-pub data Square { corner: Spot, side: F64, marks: List<Mark> = [] }
+// A practice square, with the elements inside it in the order that they're painted.
+pub data Square { corner: Spot, side: F64, elements: List<Element> = [] }
 
 pub data Page {
   width: F64,
   height: F64,
   background: Text = "",
   squares: List<Square> = [],
-  labels: List<Mark> = [],
+  labels: List<Element> = [],
 }
 
 // One step of a path, such as `Q` with its two points.
@@ -42,7 +42,7 @@ table known_attributes(tag: Str) -> Str {
 }
 
 pub fn pages(document: Str) -> List<Page> {
-  var found = List<Page>(), open = List<Mark>(), css = ""
+  var found = List<Page>(), open = List<Element>(), css = ""
   for token in html.tokens(document) {
     match token {
       :start(tag) => {
@@ -51,20 +51,20 @@ pub fn pages(document: Str) -> List<Page> {
           found.push(blank_page(tag))
         }
 
-        mark = mark_of(tag, open)
+        element = element_of(tag, open)
         if tag.is_self_closing {
-          paint(edit found, mark)
+          paint(edit found, element)
         } else if tag.name != "meta" {
-          open.push(mark)
+          open.push(element)
         }
       }
       :text(text) => if edit open.last() is some(inner) { inner.text.add(text) }
       :end(name) => {
-        mark = open.pop() else panic("an end tag has no start")
-        if mark.tag != name { panic("the tags don't nest") }
-        if name == "style" { css.add(mark.text) }
-        if name == "title" and edit open.last() is some(titled) { titled.text.add(mark.text) }
-        if name is "rect" | "path" | "circle" | "text" { paint(edit found, mark) }
+        element = open.pop() else panic("an end tag has no start")
+        if element.tag != name { panic("the tags don't nest") }
+        if name == "style" { css.add(element.text) }
+        if name == "title" and edit open.last() is some(titled) { titled.text.add(element.text) }
+        if name is "rect" | "path" | "circle" | "text" { paint(edit found, element) }
       }
       :comment(_) => {}
     }
@@ -82,63 +82,63 @@ fn blank_page(svg: html.Tag) -> Page {
   Page { width: number(width), height: number(height) }
 }
 
-fn mark_of(tag: html.Tag, open: [Mark]) -> Mark {
-  var mark = Mark { tag: tag.name, origin: Vec2.zero(), attributes: Map() }
+fn element_of(tag: html.Tag, open: [Element]) -> Element {
+  var element = Element { tag: tag.name, origin: Vec2.zero(), attributes: Map() }
   if open.last() is some(outer) {
-    mark.origin = outer.origin
-    mark.attributes = outer.attributes
+    element.origin = outer.origin
+    element.attributes = outer.attributes
   }
 
   for (name, value) in tag.attributes {
     if not known_attributes(tag.name).words().has(name) { panic("an unknown attribute: {name}") }
-    mark.attributes[name] = value
+    element.attributes[name] = value
     if name == "transform" {
       offset = value.strip_prefix("translate(")?.strip_suffix(")") else panic("it isn't just moved")
-      mark.origin = mark.origin + pair(offset, ' ')
+      element.origin = element.origin + pair(offset, ' ')
     }
   }
 
-  mark
+  element
 }
 
 // Each square begins with its outline. Text without a class is a caption or a page's number.
-fn paint(edit found: List<Page>, mark: Mark) {
-  edit page = found.last() else panic("a mark is outside the drawings")
-  if mark.tag == "rect" and mark.get("width") == "100%" {
+fn paint(edit found: List<Page>, element: Element) {
+  edit page = found.last() else panic("an element is outside the drawings")
+  if element.tag == "rect" and element.get("width") == "100%" {
     if not (page.squares.is_empty() and page.labels.is_empty()) {
       panic("the background is on top")
     }
 
-    page.background = mark.get("fill")
-  } else if mark.tag == "rect" {
-    if mark.get("width") != mark.get("height") { panic("a square isn't square") }
-    page.squares.push(Square { corner: mark.origin, side: mark.length("width") })
-  } else if mark.tag == "text" and mark.get("class") == "" {
-    page.labels.push(mark)
+    page.background = element.get("fill")
+  } else if element.tag == "rect" {
+    if element.get("width") != element.get("height") { panic("a square isn't square") }
+    page.squares.push(Square { corner: element.origin, side: element.length("width") })
+  } else if element.tag == "text" and element.get("class") == "" {
+    page.labels.push(element)
   } else {
-    edit square = page.squares.last() else panic("a mark comes before any square")
-    square.marks.push(mark)
+    edit square = page.squares.last() else panic("an element comes before any square")
+    square.elements.push(element)
   }
 }
 
-pub fn Square.marks_of(self, class: Str, tag: Str) -> List<Mark> {
-  @marks.filter(mark => mark.get("class") == class and mark.tag == tag)
+pub fn Square.elements_of(self, class: Str, tag: Str) -> List<Element> {
+  @elements.filter(element => element.get("class") == class and element.tag == tag)
 }
 
 // Returns "" if it has no such attribute.
-pub fn Mark.get(self, name: Str) -> Str {
+pub fn Element.get(self, name: Str) -> Str {
   if @attributes.get(name) is some(value) { value } else { "" }
 }
 
-pub fn Mark.length(self, name: Str) -> F64 { number(@get(name)) }
+pub fn Element.length(self, name: Str) -> F64 { number(@get(name)) }
 
 // A circle's center, or where a text's baseline is anchored.
-pub fn Mark.position(self) -> Spot {
+pub fn Element.position(self) -> Spot {
   (x, y) = if @tag == "circle" { ("cx", "cy") } else { ("x", "y") }
   @origin + Vec2 { x: @length(x), y: @length(y) }
 }
 
-pub fn Mark.commands(self) -> List<Command> {
+pub fn Element.commands(self) -> List<Command> {
   var commands = List<Command>()
   for word in @get("d").replace("Z", " Z").words() {
     has_letter = word[0].is_letter()
@@ -204,7 +204,7 @@ fn advance(char: Char) -> Int {
   advances.first_where(((chars, _)) => chars.contains("{char}"))?.1 else 100
 }
 
-fn label_bounds(label: Mark) -> Bounds {
+fn label_bounds(label: Element) -> Bounds {
   size = label.length("font-size")
   width = F64(label.text.char_list().sum(advance)) / 100.0 * size
   Bounds {
