@@ -1,4 +1,5 @@
 import ./parser
+import ./samples
 
 const small = `layout open when final none { draw initial  draw vowel }  part later {}`
   + `letter ㄱ { stroke 0,0 to 1,1 }  letter ㅅ { draw later }  letter ㅏ { stroke 0,0 to 2,2 }`
@@ -8,14 +9,10 @@ const small = `layout open when final none { draw initial  draw vowel }  part la
 const tied_giyeok = `letter ㄱ first when as initial { stroke 0,0 to 6,6 }`
   + `letter ㄱ open when final none { stroke 0,0 to 7,7 }`
 
-const studio_text: Str = embed "../styles/studio.hoek"
-
-fn sign_for(char: Str) -> Sign { passage.read("가{char}")[0][0][1] }
-
 test "what her style can draw is hers, whatever the lender would do with it" {
   own = parser.parse(small)
-  lender = parser.parse(each(studio_text, "", small + tied_giyeok))
-  for sign in ["가", "다", "."].map(char => sign_for(char)) {
+  lender = parser.parse(each(samples.studio_text, "", small + tied_giyeok))
+  for sign in ["가", "다", "."].map(char => samples.sign(char)) {
     expect block_for(own, lender, sign) == compiler.compile_sign(own, sign)
     expect not block_for(own, lender, sign).is_borrowed
   }
@@ -23,8 +20,8 @@ test "what her style can draw is hers, whatever the lender would do with it" {
 
 test "a missing letter, variant, layout or mark is borrowed, and so is a blank letter" {
   own = parser.parse(small)
-  studio = parser.parse(studio_text)
-  for sign in ["나", "디", "각", "!", "시"].map(char => sign_for(char)) {
+  studio = samples.studio()
+  for sign in ["나", "디", "각", "!", "시"].map(char => samples.sign(char)) {
     expect block_for(own, studio, sign)
       == Block { ..compiler.compile_sign(studio, sign), is_borrowed: true }
     expect block_for(own, none, sign) fails Refusal { lender: none, .. }
@@ -35,7 +32,7 @@ test "two styles' letters are never put together, and each has its own reason" {
   lender = parser.parse(
     `layout open when final none { draw initial  draw vowel }  letter ㄴ { stroke 0,0 to 8,8 }`
   )
-  expect block_for(parser.parse(small), lender, sign_for("나")) fails Refusal {
+  expect block_for(parser.parse(small), lender, samples.sign("나")) fails Refusal {
     own: :no_rule(:shape("ㄴ")),
     lender: some(:no_rule(:shape("ㅏ"))),
   }
@@ -45,8 +42,8 @@ test "a tie between her variants or her layouts isn't borrowed" {
   extra = each(tied_giyeok, `layout again when final none { draw initial  draw vowel }`)
   expect block_for(
     parser.parse(small + extra),
-    parser.parse(studio_text),
-    sign_for("가"),
+    samples.studio(),
+    samples.sign("가"),
   ) fails Refusal { own: :tie(_, _), lender: none }
 }
 
@@ -54,7 +51,7 @@ test "a tie in the lender isn't drawn on a guess" {
   expect block_for(
     parser.parse(""),
     parser.parse(small + tied_giyeok),
-    sign_for("가"),
+    samples.sign("가"),
   ) fails Refusal { own: :no_rule(:layout), lender: some(:tie(:shape("ㄱ"), _)) }
 }
 
@@ -63,7 +60,7 @@ test "a gap doesn't hide a tie, whichever comes first" {
     + `letter ㅣ two when initial ㄴ ㅅ ㄷ ㅁ and final not ㄴ { stroke 0,0 to 7,7 }`
   own = parser.parse(small + tied_giyeok + tied_i)
   (char, tied): (Text, Text) = each(("고", "ㄱ"), ("니", "ㅣ"), ("시", "ㅣ"), ("딕", "ㅣ"))
-  _ = block_for(own, parser.parse(studio_text), sign_for(char)) catch Refusal(refusal) {
+  _ = block_for(own, samples.studio(), samples.sign(char)) catch Refusal(refusal) {
     expect refusal.own is :tie(:shape(name), sources) and name == tied and sources.size == 2
     return
   }
@@ -105,7 +102,7 @@ fn Outline.needs(self) -> List<(Text, List<Count>)> {
 
 // Returns whether the block is borrowed, and how far across each of its strokes ends.
 fn outcome(own: Style, lender: Style, char: Str) -> Text {
-  block = block_for(own, lender, sign_for(char)) catch Refusal(refusal) {
+  block = block_for(own, lender, samples.sign(char)) catch Refusal(refusal) {
     reason = if refusal.own is :tie(_, _) { "tie" } else { "gap" }
     return "{reason}, {if refusal.lender is none { "not lent" } else { "can't be lent" }}"
   }

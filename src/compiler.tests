@@ -1,6 +1,7 @@
 import scan
 import ./geometry { Point }
 import ./parser
+import ./samples
 
 const sample = """
   layout open when final none \{ across \{ 1: draw initial  1: draw vowel } }
@@ -83,8 +84,6 @@ test "a mark fills its block, and a part of the same name doesn't stand in for i
   expect compile_sign(style, :mark(:comma)) fails Problem.no_rule(:mark(:comma))
 }
 
-const studio_text: Str = embed "../styles/studio.hoek"
-
 // The usual counts, from a primer and not from the style.
 fn usual_stroke_count(letter: Char) -> Int {
   by_count = [
@@ -95,7 +94,7 @@ fn usual_stroke_count(letter: Char) -> Int {
 }
 
 test "the studio style gives every letter of every syllable its usual strokes, in order" {
-  studio = parser.parse(studio_text)
+  studio = samples.studio()
   for syllable in hangul.all_syllables() {
     var expected = List<Place?>()
     for place in Place.all {

@@ -27,19 +27,11 @@ const style_text = `layout open when final none { across { 1: draw initial  1: d
   + `mark exclamation { stroke 50,0 to 50,70  stroke 50,90 to 50,90 }`
   + `mark question { stroke 30,20 via 90,0 70,40 to 50,70  stroke 50,90 to 50,90 }`
 
-// Returns each page without its number, once that's been checked.
-fn printed(text: Str, ruling: Ruling) -> List<Page> {
+fn checked_copybook(text: Str, ruling: Ruling) -> List<Page> {
   style = parser.parse(style_text)
   paragraphs = passage.read(text)
   blocks = passage.distinct_signs(paragraphs).map(sign => compiler.compile_sign(style, sign))
-  var pages = viewer.pages(Copybook(paragraphs, ruling).document(blocks))
-  for at, edit page in pages {
-    expect page.width == 210.0 and page.height <= 297.0 and not page.has_overlap()
-    expect page.labels.pop()?.text == "{at + 1}"
-    expect page.margin() >= 14.99
-  }
-
-  pages
+  viewer.checked_pages(Copybook(paragraphs, ruling).document(blocks))
 }
 
 // The blocks for the text's characters, in order of first use.
@@ -47,7 +39,7 @@ fn blocks_for(text: Str) -> Map<Char, Block> {
   style = parser.parse(style_text)
   Map.of(
     text.char_list().filter(char => not char.is_space()),
-    char => (char, compiler.compile_sign(style, passage.read("가{char}")[0][0][1])),
+    char => (char, compiler.compile_sign(style, samples.sign("{char}"))),
   )
 }
 
@@ -102,7 +94,7 @@ fn expect_as_modeled(text: Str, ruling: Ruling) {
   expect Copybook(passage.read(text), ruling).plan()
     == List.filled_by(wanted.size, at => "page {at + 1}\n{wanted[at].join("\n")}\n").join("")
 
-  pages = printed(text, ruling)
+  pages = checked_copybook(text, ruling)
   blocks = blocks_for(text)
   for number, page in pages[..wanted.size] {
     expect page.labels.is_empty() and page.squares.size == wanted[number].size * set_size * length
@@ -142,7 +134,7 @@ test "a poem goes on over several pages, in rows or in columns" {
 }
 
 test "the key names each different sign once, in order of first use" {
-  [_, key] = printed("나! 가ㄴㅏ.!", usual) else panic("two pages")
+  [_, key] = checked_copybook("나! 가ㄴㅏ.!", usual) else panic("two pages")
   expect key.labels.map(label => copy label.text) == [
     "나 (ㄴㅏ), layout open · 1: ㄴ · 2–3: ㅏ",
     "! (mark) · 1–2: exclamation",
@@ -158,6 +150,6 @@ test "a long key goes on to further pages" {
     )
     .map(syllable => "{syllable.composed()}")
     .join("")
-  expect printed(text, usual).count(page => page.squares.is_empty()) == 2
+  expect checked_copybook(text, usual).count(page => page.squares.is_empty()) == 2
   expect_as_modeled(text, usual)
 }

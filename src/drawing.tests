@@ -361,11 +361,9 @@ test "numbers, pointers and rule names can be seen on white paper" {
   expect pointers.all(line => line.get("stroke") == "#d22" and line.length("stroke-width") >= 0.2)
 }
 
-const studio_text: Str = embed "../styles/studio.hoek"
-
 // These have every initial and each of the layouts.
 fn studio_models() -> List<Model> {
-  studio = parser.parse(studio_text)
+  studio = samples.studio()
   hangul.read_syllables("가깩냐댁떤레멶볘뽈솬쐐읽죠쭘춰퀭튀픔흰")
     .map(syllable => printed(compiler.compile(studio, syllable), studio.sizes))
 }
@@ -378,7 +376,7 @@ test "the studio style's numbers and arrowheads follow its strokes" {
 }
 
 test "the studio style's marks are numbered, and no arrowhead covers a dot" {
-  studio = parser.parse(studio_text)
+  studio = samples.studio()
   (mark, arrowheads): (passage.Mark, Int) =
     each((:period, 0), (:comma, 1), (:exclamation, 1), (:question, 1))
   shown = printed(compiler.compile_sign(studio, :mark(mark)), studio.sizes)
@@ -388,7 +386,7 @@ test "the studio style's marks are numbered, and no arrowhead covers a dot" {
 }
 
 test "with a thick brush, the number of a ring under a bar is still on its start" {
-  block = compiler.compile(parser.parse(studio_text), hangul.read_syllables("좋")[0])
+  block = compiler.compile(samples.studio(), hangul.read_syllables("좋")[0])
   shown = printed(block, Sizes { brush: 4, square: 60 })
   disc = shown.square.elements_of("numbers", "circle")[6]
   expect (disc.position() - shown.routes[6][0].from).length() < disc.length("r")
@@ -448,7 +446,7 @@ test "a ring's start shows when other strokes share it, even if they have no roo
 }
 
 test "the studio style's rings show their starts at any sizes" (sizes: Sizes) {
-  studio = parser.parse(studio_text)
+  studio = samples.studio()
   for syllable in hangul.read_syllables("좋흥") {
     printed(compiler.compile(studio, syllable), sizes).expect_ring_starts()
   }
@@ -485,7 +483,7 @@ fn Model.start_of(self, at: Size) -> Spot {
 test "the studio style's dots show with a very fine brush" {
   sizes = each(Sizes { brush: 0.2, square: 36 }, Sizes { brush: 0.5, square: 85 })
   mark: passage.Mark = each(:period, :exclamation, :question)
-  shown = printed(compiler.compile_sign(parser.parse(studio_text), :mark(mark)), sizes)
+  shown = printed(compiler.compile_sign(samples.studio(), :mark(mark)), sizes)
   expect shown.share_showing(shown.start_of(shown.routes.size - 1), shown.brush) == 1.0
   shown.expect_numbers()
 }

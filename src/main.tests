@@ -1,5 +1,6 @@
 // These tests run the real main on a simulated machine.
 import server/scenarios { CommandResult, read_file, run_command, write_file }
+import ./samples
 
 const small_style = """
   layout beside when final none \{ across \{ 1: draw initial  1: draw vowel } }
@@ -117,11 +118,9 @@ test "check reports on the whole style" with scenarios {
   })
 }
 
-const studio_text: Str = embed "../styles/studio.hoek"
-
 test "an unused rule is only a note" with scenarios {
   with_tool(() => {
-    write_file("spare", "part spare \{}\n" + studio_text)
+    write_file("spare", "part spare \{}\n" + samples.studio_text)
     expect run_command("check spare") == CommandResult {
       stdout: "note: spare (line 1) is never used\n11,172 of 11,172 syllables can be drawn.\n",
     }
@@ -134,7 +133,7 @@ test "check tells a layout from a part of the same name" with scenarios {
     + `  layout z when vowel ㅓ and final none { draw initial  draw vowel }`
   notes = "note: layout y (line 1) is never used\nnote: x (line 1) is never used\n"
   with_tool(() => {
-    write_file("twins", rules + "\n" + studio_text)
+    write_file("twins", rules + "\n" + samples.studio_text)
     expect run_command("check twins")
       == CommandResult { stdout: notes + "11,172 of 11,172 syllables can be drawn.\n" }
   })
@@ -146,7 +145,8 @@ test "a letter whose parts all draw nothing is reported, and not left off the sh
   with_tool(() => {
     write_file(
       "bare",
-      studio_text + `part foot bare when as final and initial ㅇ and vowel ㅏ and final ㄴ {}`,
+      samples.studio_text
+        + `part foot bare when as final and initial ㅇ and vowel ㅏ and final ㄴ {}`,
     )
     expect run_command("sheet bare 아 안") == CommandResult { exit_code: 1, stderr: message }
     expect run_command("check bare") == CommandResult {
@@ -468,7 +468,7 @@ test "--out doesn't overwrite the other style, even if nothing is borrowed" with
 test "a tie in my style stops the run, though the other style could draw it" with scenarios {
   stderr = "small: {tie_message}A syllable with a tie in small isn't borrowed.\n"
   with_tool(() => {
-    write_file("studio", studio_text)
+    write_file("studio", samples.studio_text)
     write_file("out", "last week's")
     for command in ["sheet -o out", "copybook -o out", "copybook --plan", "draw", "explain"] {
       expect run_command("{command} small 가나거 --borrow studio")

@@ -2,7 +2,6 @@ import ./annotating { Annotation, annotate }
 import ./compiler
 import ./geometry { Point, Trace }
 import ./hangul
-import ./parser
 import ./samples { Sketches }
 
 // The block runs from 10 to 92 mm.
@@ -107,11 +106,9 @@ test "any strokes can be numbered, within the square" (traces: List<Trace>, size
   }
 }
 
-const studio_text: Str = embed "../styles/studio.hoek"
-
 // 29 shares no factor with the number of initials, vowels or finals, so each of them is tried.
 test "numbers don't overlap in the studio style" {
-  studio = parser.parse(studio_text)
+  studio = samples.studio()
   syllables = hangul.all_syllables()
   for at in 0..syllables.size by 29 {
     traces = compiler.compile(studio, syllables[at]).strokes.map(stroke => stroke.trace)

@@ -1,4 +1,5 @@
 import ./passage
+import ./samples
 import ./variants
 
 fn percent(x: Int, y: Int) -> Point { Point { x: x * 10_000, y: y * 10_000 } }
@@ -310,10 +311,8 @@ test "a mark and a part of the same name have nothing to do with each other" {
   expect mistake(`part a { draw period }` + mark) == "1:1: a draws period, which isn't defined"
 }
 
-const studio_text: Str = embed "../styles/studio.hoek"
-
 test "the studio style has all four marks" {
-  expect parse(studio_text).marks.keys() == [:period, :comma, :exclamation, :question]
+  expect parse(samples.studio_text).marks.keys() == [:period, :comma, :exclamation, :question]
 }
 
 table LineBreak       | text: Str {

@@ -1,11 +1,25 @@
-// Blocks for the tests of pictures and sheets, and where their strokes belong on paper.
+// Styles, signs and blocks that the tests share, and where their strokes belong on paper.
 import vectors { Vec2 }
 import ./compiler { Block, Stroke }
 import ./geometry { Point, Trace }
 import ./hangul { Syllable }
 import ./paper { Millimeters, Sizes, Spot }
+import ./parser
+import ./passage { Sign }
+import ./style { Style }
 import ./variants { Source }
 import ./viewer { Command, Square }
+
+pub const studio_text: Str = embed "../styles/studio.hoek"
+
+pub fn studio() -> Style { parser.parse(studio_text) }
+
+// Returns the sign for one syllable or mark. A mark can only be read after a syllable, so this
+// reads a word that begins with 가.
+pub fn sign(text: Str) -> Sign {
+  [_, second] = passage.read("가{text}")[0][0] else panic("{text} isn't one sign")
+  second
+}
 
 // Each number is written to the nearest 0.01 mm.
 pub const rounding = 0.0051

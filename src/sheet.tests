@@ -5,10 +5,8 @@ import ./report
 import ./samples { Blocks, SheetSizes }
 import ./viewer { Page }
 
-const studio_text: Str = embed "../styles/studio.hoek"
-
 fn pages_of(syllables: Str, square: Millimeters) -> List<Text> {
-  studio = parser.parse(studio_text)
+  studio = samples.studio()
   blocks = hangul.read_syllables(syllables).map(syllable => compiler.compile(studio, syllable))
   document(blocks, Sizes { brush: 1, square }).split_text("<svg ").map(page => Text(page))[1..]
 }
@@ -58,19 +56,6 @@ test "nothing runs off the bottom of a page" (side: SquareSide) {
   }
 }
 
-// Returns each page without its number, once that's been checked.
-fn numbered_pages(blocks: [Block], sizes: Sizes) -> List<Page> {
-  var pages = viewer.pages(document(blocks, sizes))
-  for at, edit page in pages {
-    expect page.width == 210.0 and page.height <= 297.0
-    expect not page.has_overlap() and page.margin() > 5.0
-    expect page.labels.pop()?.text == "{at + 1}"
-    expect not (page.squares.is_empty() and page.labels.is_empty())
-  }
-
-  pages
-}
-
 // Lists what a student meets, from left to right and down each page. A model is ■, and a run of
 // other squares is one □.
 fn in_reading_order(pages: [Page]) -> Text {
@@ -94,8 +79,7 @@ fn in_reading_order(pages: [Page]) -> Text {
 }
 
 fn expect_laid_out(blocks: [Block], sizes: Sizes) {
-  pages = numbered_pages(blocks, sizes)
-  expect pages.all(page => page.margin() >= 14.99)
+  pages = viewer.checked_pages(document(blocks, sizes))
   expect in_reading_order(pages)
     == blocks.map(block => "■ □ " + report.legend(block).join(" · ")).join(" ")
 }
@@ -108,7 +92,7 @@ test "each exercise is followed by its rules, within the margins, and nothing ov
 }
 
 test "a long lesson with long captions is laid out in the same way" {
-  studio = parser.parse(studio_text)
+  studio = samples.studio()
   blocks = hangul.read_syllables("쀍뼯가훑이쬃뙗붓글씨")
     .map(syllable => compiler.compile(studio, syllable))
   expect_laid_out(blocks, Sizes { brush: 2, square: each(15, 36, 60, 60.01, 84.5, 90, 90.01, 180) })
@@ -119,19 +103,17 @@ test "a rule's name stays on the page, however long it is" {
   text = "layout {name} when final none \{ draw initial  draw vowel }"
     + `letter ㅇ { stroke 0,0 to 9,9 }  letter ㅣ { draw ㅇ }`
   block = compiler.compile(parser.parse(text), hangul.read_syllables("이")[0])
-  [page] = numbered_pages([block], paper.usual_sizes) else panic("one page")
-  expect page.margin() >= 14.99
+  [page] = viewer.checked_pages(document([block], paper.usual_sizes)) else panic("one page")
   expect page.labels.map(label => copy label.text).join("").contains(name)
 }
 
 test "any rule's name is within the margins" (name: samples.Name) {
-  pages = numbered_pages([samples.block_named(name)], paper.usual_sizes)
-  expect pages.all(page => page.margin() >= 14.99)
+  _ = viewer.checked_pages(document([samples.block_named(name)], paper.usual_sizes))
 }
 
 // Cuts the style short, or changes one of its characters.
 test "a damaged style is refused or drawn, and never crashes" (position: u16, new_char: Char?) {
-  var chars = studio_text.char_list()
+  var chars = samples.studio_text.char_list()
   at = Int(position) % chars.size
   if new_char is some(char) { chars[at] = char } else { chars.truncate(at) }
   style = parser.parse(chars.map(char => "{char}").join("")) catch e {

@@ -1,4 +1,5 @@
 import ./parser
+import ./samples
 
 // A style in which every letter is one stroke, unless it's in `left_out`.
 fn plain_style(left_out: Str, extra_rules: Str) -> Style {
@@ -93,8 +94,6 @@ test "check and the compiler both refuse a blank letter, even inside another let
   expect compiler.compile(style, hangul.read_syllables("엌")[0]).strokes.size == 3
 }
 
-const studio_text: Str = embed "../styles/studio.hoek"
-
 test "the studio style has no ties, gaps or unused rules" {
-  expect survey(parser.parse(studio_text)).summary() == "11,172 of 11,172 syllables can be drawn.\n"
+  expect survey(samples.studio()).summary() == "11,172 of 11,172 syllables can be drawn.\n"
 }

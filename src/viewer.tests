@@ -75,6 +75,21 @@ pub fn pages(document: Str) -> List<Page> {
   found
 }
 
+// Returns the pages of a sheet or a copybook, without their numbers. It first checks that each is
+// A4, has its number and something else, stays within the margins and has nothing that overlaps.
+pub fn checked_pages(document: Str) -> List<Page> {
+  var found = pages(document)
+  for at, edit page in found {
+    expect page.width == 210.0 and page.height <= 297.0
+    expect not page.has_overlap() and page.margin() > 5.0
+    expect page.labels.pop()?.text == "{at + 1}"
+    expect page.margin() >= 14.99
+    expect not (page.squares.is_empty() and page.labels.is_empty())
+  }
+
+  found
+}
+
 fn blank_page(svg: html.Tag) -> Page {
   width = svg.get("width")?.strip_suffix("mm") else panic("the width isn't in millimeters")
   height = svg.get("height")?.strip_suffix("mm") else panic("the height isn't in millimeters")
