@@ -1,9 +1,9 @@
-import ./geometry
+import ./geometry { Segment, Trace }
 import ./hangul
 import ./paper { Millimeters, Spot }
 import ./parser
 import ./passage
-import ./samples { Blocks, Sketches, Stretch }
+import ./samples { Blocks, Sketches, Stretch, percent }
 import ./viewer { Command, Square }
 
 const sample = """
@@ -61,7 +61,7 @@ test "the rules are named beside the block" {
 }
 
 test "a rule's name in capitals isn't cut off by the picture's edge" {
-  var block = samples.block([samples.line(0, 0, 5, 5)])
+  var block = samples.block([samples.line(0, 0, 50, 50)])
   block.strokes[0].sources[0].name = "DOWNWARD-SWEEP > ROUND-HOOK"
   [page] = viewer.pages(picture([block], paper.usual_sizes)) else panic("one picture")
 
@@ -83,7 +83,7 @@ test "blocks go down the picture, each with its rules beside it, and nothing ove
   sketches: Blocks,
   sizes: Sizes,
 ) {
-  blocks = sketches.map(strokes => samples.block(strokes))
+  blocks = sketches.map(strokes => samples.sketched(strokes))
   [page] = viewer.pages(picture(blocks, sizes)) else panic("one picture")
   expect page.squares.size == blocks.size
   expect not page.has_overlap() and page.margin() >= 3.9
@@ -183,37 +183,47 @@ test "each arrowhead is on a stroke, and points the way that it runs" (
   sketches: Sketches,
   sizes: ArrowSizes,
 ) {
-  printed(samples.block(sketches), sizes).expect_arrows(alignment: 0.0)
+  printed(samples.sketched(sketches), sizes).expect_arrows(alignment: 0.0)
 }
 
 test "an arrowhead may clear a number by less than positions are rounded" {
   block = samples.block([
-    samples.Sketch { start: (5, 1), pieces: [:quadratic((0, 0), (0, 0))] },
-    samples.Sketch { start: (0, 0), pieces: [:cubic((6, 0), (0, 0), (0, 4))] },
-    samples.Sketch { start: (2, 0), pieces: [:cubic((3, 0), (1, 1), (10, 4)), :line((1, 7))] },
+    Trace { start: percent(50, 10), segments: [:quadratic(percent(0, 0), percent(0, 0))] },
+    Trace {
+      start: percent(0, 0),
+      segments: [:cubic(percent(60, 0), percent(0, 0), percent(0, 40))],
+    },
+    Trace {
+      start: percent(20, 0),
+      segments: [:cubic(percent(30, 0), percent(10, 10), percent(100, 40)), :line(percent(10, 70))],
+    },
   ])
   printed(block, Sizes { brush: 0.61, square: 1.14 }).expect_arrows(alignment: 0.0)
 }
 
 test "an arrowhead points straight along a line, in any direction" {
-  (x, y) = each((5, 0), (10, 0), (10, 5), (10, 8), (5, 10), (2, 10), (0, 5), (0, 0))
-  shown = printed(samples.block([samples.line(5, 5, x, y)]), Sizes { brush: 4, square: 60 })
+  (x, y) = each((50, 0), (100, 0), (100, 50), (100, 80), (50, 100), (20, 100), (0, 50), (0, 0))
+  shown = printed(samples.block([samples.line(50, 50, x, y)]), Sizes { brush: 4, square: 60 })
   expect shown.arrows().size == 1
   shown.expect_arrows(alignment: 0.9999)
 }
 
 test "a point that's repeated after a curve doesn't turn the arrowhead" {
-  sketch = samples.Sketch { start: (0, 0), pieces: [:cubic((0, 0), (0, 5), (1, 1)), :line((1, 1))] }
-  shown = printed(samples.block([sketch]), Sizes { brush: 2.35, square: 62.47 })
+  stroke = Trace {
+    start: percent(0, 0),
+    segments: [:cubic(percent(0, 0), percent(0, 50), percent(10, 10)), :line(percent(10, 10))],
+  }
+
+  shown = printed(samples.block([stroke]), Sizes { brush: 2.35, square: 62.47 })
   expect shown.arrows().size == 1
   shown.expect_arrows(alignment: 0.98)
 }
 
 // A brush often ends a stroke by going a little way back over it (회봉).
 test "a stroke that runs down and turns back at its end has an arrowhead that points down" {
-  ending: samples.Piece = each(:line((5, 9)), :quadratic((5, 10), (5, 8)))
-  sketch = samples.Sketch { start: (5, 0), pieces: [:line((5, 10)), ending] }
-  [arrow] = printed(samples.block([sketch]), paper.usual_sizes).arrows() else panic("one arrowhead")
+  ending: Segment = each(:line(percent(50, 90)), :quadratic(percent(50, 100), percent(50, 80)))
+  stroke = Trace { start: percent(50, 0), segments: [:line(percent(50, 100)), ending] }
+  [arrow] = printed(samples.block([stroke]), paper.usual_sizes).arrows() else panic("one arrowhead")
   expect arrow.heading.y > 0.99
 }
 
@@ -292,21 +302,19 @@ test "each number is on its own stroke or points to it, and none overlaps" (
   sketches: Sketches,
   sizes: Sizes,
 ) {
-  shown = printed(samples.block(sketches), sizes)
+  shown = printed(samples.sketched(sketches), sizes)
   shown.expect_numbers()
   expect not shown.has_overlapping_numbers()
 }
 
 // Fits the strokes into the top left corner of a block, in a square of `side` millionths.
-fn shrunk(sketches: [samples.Sketch], side: geometry.Fraction) -> Block {
+fn shrunk(traces: [Trace], side: geometry.Fraction) -> Block {
   corner = geometry.Frame {
     ..geometry.full_frame,
     bottom_right: geometry.Point { x: side, y: side },
   }
 
-  var block = samples.block(sketches)
-  for edit stroke in block.strokes { stroke.trace = stroke.trace.placed(corner) }
-  block
+  samples.block(traces.map(trace => trace.placed(corner)))
 }
 
 // The strokes are shrunk, since it's the small ones that a number could cover.
@@ -314,7 +322,7 @@ test "some of every stroke shows, whichever numbers are near it" (
   sketches: Sketches,
   sizes: Sizes,
 ) {
-  shown = printed(shrunk(sketches, each(50_000, 200_000, geometry.whole)), sizes)
+  shown = printed(shrunk(samples.traces_of(sketches), each(50_000, 200_000, geometry.whole)), sizes)
   discs = shown.square.elements_of("numbers", "circle")
   for route in shown.routes {
     spots = [route[0].from] + route.map(stretch => stretch.to)
@@ -327,14 +335,18 @@ test "some of every stroke shows, whichever numbers are near it" (
 }
 
 test "a dot isn't hidden under its number" {
-  shown = printed(samples.block([samples.line(5, 5, 5, 5)]), Sizes { brush: 2, square: 36 })
+  shown = printed(samples.block([samples.line(50, 50, 50, 50)]), Sizes { brush: 2, square: 36 })
   [disc] = shown.square.elements_of("numbers", "circle") else panic("one number")
   expect (disc.position() - shown.routes[0][0].from).length() > disc.length("r") + shown.brush / 2.0
   shown.expect_numbers()
 }
 
 test "crowded numbers point to their own strokes, and none is left out" {
-  corners = [samples.line(0, 0, 0, 0), samples.line(7, 3, 7, 4), samples.line(10, 10, 9, 10)]
+  corners = [
+    samples.line(0, 0, 0, 0),
+    samples.line(70, 30, 70, 40),
+    samples.line(100, 100, 90, 100),
+  ]
   (count, must_overlap) = each((24, false), (150, true))
   shown = printed(samples.block(List.filled_by(count, at => corners[at % 3])), paper.usual_sizes)
   shown.expect_numbers()
@@ -343,7 +355,7 @@ test "crowded numbers point to their own strokes, and none is left out" {
 }
 
 test "numbers, pointers and rule names can be seen on white paper" {
-  dots = samples.block(List.filled(12, samples.line(5, 5, 5, 5)))
+  dots = samples.block(List.filled(12, samples.line(50, 50, 50, 50)))
   [page] = viewer.pages(picture([dots], paper.usual_sizes)) else panic("one picture")
   expect page.background == "white" and page.labels.size == 13
   expect page.labels.all(line => line.get("fill") == "#555" and line.length("font-size") >= 2.5)
@@ -413,11 +425,11 @@ fn Model.expect_ring_starts(self) {
 }
 
 // Each bit of `choice` says whether a stroke goes back to its start.
-fn with_rings(sketches: [samples.Sketch], choice: u8) -> List<samples.Sketch> {
-  List.filled_by(sketches.size, at => {
-    sketch = sketches[at]
-    if (choice >> at) & 1 == 0 { return copy sketch }
-    samples.Sketch { ..sketch, pieces: sketch.pieces.first_items(2) + [:line(sketch.start)] }
+fn with_rings(traces: [Trace], choice: u8) -> List<Trace> {
+  List.filled_by(traces.size, at => {
+    trace = traces[at]
+    if (choice >> at) & 1 == 0 { return copy trace }
+    Trace { ..trace, segments: trace.segments.first_items(2) + [:line(trace.start)] }
   })
 }
 
@@ -427,15 +439,19 @@ test "a model shows where each ring starts, and its numbers keep apart" (
   sizes: Sizes,
 ) {
   side = each(50_000, 200_000, geometry.whole)
-  shown = printed(shrunk(with_rings(sketches, each(choice, 255)), side), sizes)
+  shown = printed(shrunk(with_rings(samples.traces_of(sketches), each(choice, 255)), side), sizes)
   shown.expect_numbers()
   shown.expect_ring_starts()
   expect not shown.has_overlapping_numbers()
 }
 
 test "a ring's start shows when other strokes share it, even if they have no room" {
-  ring = samples.Sketch { start: (5, 5), pieces: [:cubic((0, 10), (10, 10), (5, 5))] }
-  strokes = [ring, samples.line(5, 5, 5, 0), samples.line(5, 5, 5, 5)]
+  ring = Trace {
+    start: percent(50, 50),
+    segments: [:cubic(percent(0, 100), percent(100, 100), percent(50, 50))],
+  }
+
+  strokes = [ring, samples.line(50, 50, 50, 0), samples.line(50, 50, 50, 50)]
   (count, must_overlap) = each((2, false), (4, false), (12, false), (100, true))
   first = each(0..3)
   block = samples.block(List.filled_by(count, at => strokes[(first + at) % 3]))
@@ -499,10 +515,14 @@ fn Model.expect_dots(self) {
 }
 
 // Each bit of `choice` says whether a stroke is just a dot at its start.
-fn with_dots(sketches: [samples.Sketch], choice: u8) -> List<samples.Sketch> {
-  List.filled_by(sketches.size, at => {
-    (x, y) = sketches[at].start
-    if (choice >> at) & 1 == 0 { copy sketches[at] } else { samples.line(x, y, x, y) }
+fn with_dots(traces: [Trace], choice: u8) -> List<Trace> {
+  List.filled_by(traces.size, at => {
+    start = traces[at].start
+    if (choice >> at) & 1 == 0 {
+      copy traces[at]
+    } else {
+      Trace { start, segments: [:line(start)] }
+    }
   })
 }
 
@@ -519,7 +539,7 @@ test "no pointer hides a dot, whichever stroke it leads to" (
   sizes: Sizes,
   fineness: Fineness,
 ) {
-  strokes = with_dots(with_rings(sketches, choice / 2), each(choice, 255))
+  strokes = with_dots(with_rings(samples.traces_of(sketches), choice / 2), each(choice, 255))
   block = shrunk(strokes, each(200_000, geometry.whole))
   shown = printed(block, each(sizes, with_fine_brush(sizes, fineness)))
   shown.expect_dots()
@@ -528,7 +548,7 @@ test "no pointer hides a dot, whichever stroke it leads to" (
 }
 
 test "many pointers together don't hide a dot that's wider than any of them" (fineness: Fineness) {
-  dots = samples.block(List.filled(each(3, 24), samples.line(5, 5, 5, 5)))
+  dots = samples.block(List.filled(each(3, 24), samples.line(50, 50, 50, 50)))
   shown = printed(dots, with_fine_brush(paper.usual_sizes, fineness))
   shown.expect_dots()
   shown.expect_numbers()
@@ -536,8 +556,8 @@ test "many pointers together don't hide a dot that's wider than any of them" (fi
 
 // A teacher may write a dot as a very short stroke.
 test "no pointer hides a short stroke by lying along it" {
-  (x, y) = each((4, 5), (6, 5), (5, 4), (5, 6), (4, 4))
-  var block = samples.block([samples.line(5, 5, x, y)])
+  (x, y) = each((40, 50), (60, 50), (50, 40), (50, 60), (40, 40))
+  var block = samples.block([samples.line(50, 50, x, y)])
   half = each(5_000, 50_000, 150_000)
   block.strokes[0].trace = block.strokes[0].trace.placed(geometry.Frame {
     top_left: geometry.Point { x: 500_000 - half, y: 500_000 - half },
@@ -550,14 +570,17 @@ test "no pointer hides a short stroke by lying along it" {
 }
 
 test "a pointer goes all the way to a dot that it can't hide" {
-  shown =
-    printed(samples.block([samples.line(5, 5, 5, 5)]), Sizes { brush: each(0.5, 2), square: 36 })
+  shown = printed(samples.block([samples.line(50, 50, 50, 50)]), Sizes {
+    brush: each(0.5, 2),
+    square: 36,
+  })
+
   [pointer] = shown.square.elements_of("numbers", "path") else panic("one pointer")
   expect pointer.commands().last()?.points == [shown.start_of(0)]
 }
 
 test "each of a row of fine dots has a pointer in one piece, which ends next to it" {
-  dots = List.filled_by(3, at => samples.line(5 + at, 9, 5 + at, 9))
+  dots = List.filled_by(3, at => samples.line(50 + 10 * at, 90, 50 + 10 * at, 90))
   sizes = Sizes { brush: each(0.2, 0.4), square: 36 }
   shown = printed(shrunk(dots, each(250_000, 400_000)), sizes)
   discs = shown.square.elements_of("numbers", "circle")

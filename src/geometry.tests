@@ -1,4 +1,4 @@
-fn percent(x: Int, y: Int) -> Point { Point { x: x * 10_000, y: y * 10_000 } }
+import ./samples { percent }
 
 const lower_right = Frame { top_left: percent(50, 60), bottom_right: percent(100, 100) }
 

@@ -13,7 +13,7 @@ test "every length that a brush can have is written exactly" {
 }
 
 test "a picture has each block's strokes, with the chosen brush" (drawn: Blocks, sizes: Sizes) {
-  blocks = drawn.map(sketches => samples.block(sketches))
+  blocks = drawn.map(sketches => samples.sketched(sketches))
   [page] = viewer.pages(drawing.picture(blocks, sizes)) else panic("one picture")
   expect page.squares.size == blocks.size
   for at, square in page.squares { samples.expect_ink(square, "model", blocks[at], sizes) }
@@ -40,7 +40,7 @@ test "a sheet has each block's strokes to copy and to trace, with the chosen bru
   drawn: Blocks,
   sizes: SheetSizes,
 ) {
-  expect_sheet_ink(drawn.map(sketches => samples.block(sketches)), sizes)
+  expect_sheet_ink(drawn.map(sketches => samples.sketched(sketches)), sizes)
 }
 
 test "a sheet keeps its brush in the smallest and the largest squares" {
@@ -49,5 +49,5 @@ test "a sheet keeps its brush in the smallest and the largest squares" {
     Sizes { brush: 0.01, square: 180 },
     Sizes { brush: 179.99, square: 180 },
   )
-  expect_sheet_ink([samples.block([samples.line(0, 0, 10, 10)])], sizes)
+  expect_sheet_ink([samples.block([samples.line(0, 0, 100, 100)])], sizes)
 }

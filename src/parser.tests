@@ -1,8 +1,6 @@
 import ./passage
-import ./samples
+import ./samples { percent }
 import ./variants
-
-fn percent(x: Int, y: Int) -> Point { Point { x: x * 10_000, y: y * 10_000 } }
 
 fn frame(left: Int, top: Int, right: Int, bottom: Int) -> Frame {
   Frame { top_left: percent(left, top), bottom_right: percent(right, bottom) }

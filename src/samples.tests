@@ -24,14 +24,30 @@ pub fn sign(text: Str) -> Sign {
 // Each number is written to the nearest 0.01 mm.
 pub const rounding = 0.0051
 
-// Generated millionths would mostly be tiny, so these strokes are on a grid of tenths.
+// As in a style, a stroke that's written out in a test is in percent of its block.
+pub fn percent(x: Int, y: Int) -> Point { Point { x: x * 10_000, y: y * 10_000 } }
+
+pub fn line(x: Int, y: Int, to_x: Int, to_y: Int) -> Trace {
+  Trace { start: percent(x, y), segments: [:line(percent(to_x, to_y))] }
+}
+
+pub fn block(traces: [Trace]) -> Block {
+  Block {
+    sign: :syllable(Syllable { initial: 'ㄱ', vowel: 'ㅏ', final: none }),
+    layout: Source { name: "beside", line: 1 },
+    strokes: List.filled_by(traces.size, at => Stroke {
+      trace: traces[at],
+      place: :initial,
+      sources: [Source { name: "rule{at}", line: 1 }],
+    }),
+  }
+}
+
+// A sketch is a generated stroke. Generated millionths would mostly be tiny, so it's on a grid.
 type Tenths = Int where 0 <= it <= 10
 type Position = (Tenths, Tenths)
 
-pub type Piece =
-  | line(Position)
-  | quadratic(Position, Position)
-  | cubic(Position, Position, Position)
+type Piece = line(Position) | quadratic(Position, Position) | cubic(Position, Position, Position)
 
 type Pieces = List<Piece> where 1 <= it.size <= 3
 
@@ -44,27 +60,19 @@ pub type SheetSizes = Sizes where it.square >= 10
 
 fn point(position: Position) -> Point { Point { x: position.0 * 100_000, y: position.1 * 100_000 } }
 
-pub fn block(sketches: [Sketch]) -> Block {
-  strokes = List.filled_by(sketches.size, at => {
-    segments: List<geometry.Segment> = sketches[at].pieces.map(piece => match piece {
+pub fn traces_of(sketches: [Sketch]) -> List<Trace> {
+  sketches.map(sketch => {
+    segments: List<geometry.Segment> = sketch.pieces.map(piece => match piece {
       :line(end) => :line(point(end))
       :quadratic(control, end) => :quadratic(point(control), point(end))
       :cubic(first, second, end) => :cubic(point(first), point(second), point(end))
     })
 
-    Stroke {
-      trace: Trace { start: point(sketches[at].start), segments },
-      place: :initial,
-      sources: [Source { name: "rule{at}", line: 1 }],
-    }
+    Trace { start: point(sketch.start), segments }
   })
-
-  Block {
-    sign: :syllable(Syllable { initial: 'ㄱ', vowel: 'ㅏ', final: none }),
-    layout: Source { name: "beside", line: 1 },
-    strokes,
-  }
 }
+
+pub fn sketched(sketches: [Sketch]) -> Block { block(traces_of(sketches)) }
 
 // A rule's name, as a few of the characters that a name can have, repeated.
 pub data Name { picks: Picks, repeats: Repeats }
@@ -74,13 +82,9 @@ type Repeats = Int where 1 <= it <= 60
 pub fn block_named(name: Name) -> Block {
   chars = "ABCDEFGHIJKLMNOPQRSTUVWXYZabcdefghijklmnopqrstuvwxyz0123456789-_획ㄱ".char_list()
   text = name.picks.map(pick => "{chars[Int(pick) % chars.size]}").join("").repeat(name.repeats)
-  var named = block([line(0, 0, 5, 5)])
+  var named = block([line(0, 0, 50, 50)])
   named.strokes[0].sources = List.filled(3, Source { name: text, line: 1 })
   named
-}
-
-pub fn line(x: Tenths, y: Tenths, to_x: Tenths, to_y: Tenths) -> Sketch {
-  Sketch { start: (x, y), pieces: [:line((to_x, to_y))] }
 }
 
 // Returns a stroke's exact route on the page, in the square that has that corner.

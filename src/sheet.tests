@@ -88,7 +88,7 @@ test "each exercise is followed by its rules, within the margins, and nothing ov
   sketches: Blocks,
   sizes: SheetSizes,
 ) {
-  expect_laid_out(sketches.map(strokes => samples.block(strokes)), sizes)
+  expect_laid_out(sketches.map(strokes => samples.sketched(strokes)), sizes)
 }
 
 test "a long lesson with long captions is laid out in the same way" {
