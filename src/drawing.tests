@@ -17,37 +17,28 @@ fn drawn(text: Str, syllables: Str, sizes: Sizes) -> Text {
   picture(hangul.read_syllables(syllables).map(each => compiler.compile(style, each)), sizes)
 }
 
-// Returns the contents of the first group of a class, from its other attributes on.
-fn group(svg: Str, class: Str) -> Text {
-  (_, some(rest)) = svg.cut_text("class=\"{class}\"") else panic("no group of that class")
-  rest.cut_text("</g>").0
-}
-
-fn attributes(svg: Str, name: Str) -> List<Text> {
-  svg.split_text(" {name}=\"").list()[1..].map(rest => Text(rest.cut('"').0))
-}
+// The viewer refuses any transform or viewBox that would scale what's in it.
+fn sample_square(sizes: Sizes) -> Square { viewer.pages(drawn(sample, "기", sizes))[0].squares[0] }
 
 // The block runs from 10 to 92 mm: half the brush and 9% of the other 100 mm are left on each side.
 test "each stroke is one path, in order, from its start to its end" {
-  ink = group(drawn(sample, "기", Sizes { brush: 2, square: 102 }), "model")
-  expect attributes(ink, "d") == ["M10,10 L71.5,10 Q71.5,92 10,92", "M92,92 C71.5,92 71.5,10 92,10"]
-  expect ink.contains("<title>2: ㅣ (line 3)</title>")
+  paths = sample_square(Sizes { brush: 2, square: 102 }).elements_of("model", "path")
+  expect paths.map(path => Text(path.get("d")))
+    == ["M10,10 L71.5,10 Q71.5,92 10,92", "M92,92 C71.5,92 71.5,10 92,10"]
+  expect paths[1].text == "2: ㅣ (line 3)"
 }
 
 test "at any size the brush is the chosen one, and its ink stays in the square" (sizes: Sizes) {
-  svg = drawn(sample, "기", sizes)
-  ink = group(svg, "model")
-  expect attributes(ink, "stroke-width").map(Millimeters.read) == [sizes.brush]
-  expect attributes(svg, "transform").all(transform => transform.starts_with("translate("))
-  expect attributes(svg, "viewBox")[0]
-    == "0 0 {attributes(svg, "width")[0]} {attributes(svg, "height")[0]}".replace("mm", "")
+  square = sample_square(sizes)
+  paths = square.elements_of("model", "path")
+  expect paths.map(path => Millimeters.read(path.get("stroke-width"))) == [sizes.brush, sizes.brush]
 
-  // Coordinates are written to the nearest 0.01 mm.
-  reach = F64(sizes.brush) / 2.0 - 0.0051
-  for path in attributes(ink, "d") {
-    for digits in path.split_in(ascii_set("MLQC, ")) {
-      if digits.is_empty() { continue }
-      expect digits.to_float() is some(at) and reach <= at <= F64(sizes.square) - reach
+  reach = F64(sizes.brush) / 2.0 - samples.rounding
+  for command in paths.flat_map(path => path.commands()) {
+    for point in command.points {
+      inside = point - square.corner
+      expect reach <= min(inside.x, inside.y)
+        and max(inside.x, inside.y) <= F64(sizes.square) - reach
     }
   }
 }
@@ -74,9 +65,10 @@ test "any rule's name is inside the picture" (name: samples.Name) {
 }
 
 test "each stroke has its number, where it starts" {
-  shown = group(drawn(sample, "기", Sizes { brush: 2, square: 102 }), "numbers")
-  expect shown.split_text("</text>").filter_map(part => part.cut_last('>').1) == ["1", "2"]
-  expect attributes(shown, "cx") == ["10", "92"] and attributes(shown, "cy") == ["10", "92"]
+  square = sample_square(Sizes { brush: 2, square: 102 })
+  expect square.elements_of("numbers", "text").map(digits => copy digits.text) == ["1", "2"]
+  expect square.elements_of("numbers", "circle").map(disc => "{disc.get("cx")},{disc.get("cy")}")
+    == ["10,10", "92,92"]
 }
 
 test "blocks go down the picture, each with its rules beside it, and nothing overlaps" (

@@ -3,56 +3,67 @@ import ./paper { Millimeters }
 import ./parser
 import ./report
 import ./samples { Blocks, SheetSizes }
-import ./viewer { Page }
+import ./viewer { Page, Square }
 
-fn pages_of(syllables: Str, square: Millimeters) -> List<Text> {
+fn studio_sheet(syllables: Str, square: Millimeters) -> Text {
   studio = samples.studio()
   blocks = hangul.read_syllables(syllables).map(syllable => compiler.compile(studio, syllable))
-  document(blocks, Sizes { brush: 1, square }).split_text("<svg ").map(page => Text(page))[1..]
+  document(blocks, Sizes { brush: 1, square })
 }
 
-fn models_on(pages: [Text]) -> List<Int> { pages.map(page => page.count(`class="model"`)) }
+// `class` is "model" or "tracing".
+fn inked_squares(page: Page, class: Str) -> List<Square> {
+  page.squares.filter(square => not square.elements_of(class, "path").is_empty())
+}
+
+fn models_on(pages: [Page]) -> List<Int> { pages.map(page => inked_squares(page, "model").size) }
 
 test "a syllable has a row with a model, squares to trace and empty squares" {
-  [page] = pages_of("가", 36) else panic("one page")
-  expect page.count(`<rect width="36"`) == 5
-  expect page.count(`class="model"`) == 1 and page.count(`class="tracing"`) == 2
-  expect page.count("<circle") == 3
-  expect page.contains(
-    ">가 (ㄱㅏ), layout beside · 1: ㄱ sweeping · 2: ㅏ &gt; stem · 3: ㅏ</text>"
-  )
+  html = studio_sheet("가", 36)
+  [page] = viewer.checked_pages(html) else panic("one page")
+  expect page.squares.map(square => square.side) == List.filled(5, 36.0)
+  expect inked_squares(page, "model").size == 1 and inked_squares(page, "tracing").size == 2
+  expect page.squares.sum(square => square.elements.count(element => element.tag == "circle")) == 3
+  expect page.labels.map(label => copy label.text)
+    == ["가 (ㄱㅏ), layout beside · 1: ㄱ sweeping · 2: ㅏ > stem · 3: ㅏ"]
+
+  // The viewer would read this the same if it weren't escaped.
+  expect html.contains("ㅏ &gt; stem")
 }
 
 test "a square to trace has the model's strokes and brush" {
-  page = pages_of("붓", 60)[0]
-  inks = page.split_text(`stroke-width="1">`).list()[1..].map(rest => rest.cut_text("</g>").0)
-  paths = inks.map(ink => ink.split_text(` d="`).list()[1..].map(rest => rest.cut('"').0))
-  expect paths.size == 2 and paths[0].size == 8 and paths[0] == paths[1]
+  page = viewer.checked_pages(studio_sheet("붓", 60))[0]
+  routes = ["model", "tracing"].map(class => {
+    [square] = inked_squares(page, class) else panic("one square of each kind")
+    paths = square.elements_of(class, "path")
+    expect paths.all(path => path.get("stroke-width") == "1")
+    paths.map(path => Text(path.get("d")))
+  })
+
+  expect routes[0].size == 8 and routes[0] == routes[1]
 }
 
 test "syllables go on to further pages, in order" {
-  pages = pages_of("가나다라마바사아", 36)
+  pages = viewer.checked_pages(studio_sheet("가나다라마바사아", 36))
   expect models_on(pages) == [6, 2]
-  expect pages[1].split_text(", layout").map(text => Text(text.cut_last('>').1 else text))[..2]
+  expect pages[1].labels.map(label => Text(label.text.cut_text(", layout").0))
     == ["사 (ㅅㅏ)", "아 (ㅇㅏ)"]
 }
 
 test "squares that are too large to share a row or a page are all kept" {
-  expect models_on(pages_of("가나", 90)) == [1, 1]
-  pages = pages_of("가", 180)
-  expect pages.map(page => page.count(`<rect width="180"`)) == [1, 1, 1]
+  expect models_on(viewer.checked_pages(studio_sheet("가나", 90))) == [1, 1]
+  pages = viewer.checked_pages(studio_sheet("가", 180))
+  expect pages.map(page => page.squares.count(square => square.side == 180.0)) == [1, 1, 1]
 }
 
 type SquareSide = Int where 15 <= it <= 180
 
 test "nothing runs off the bottom of a page" (side: SquareSide) {
-  pages = pages_of("가쀍뼯이훑", Millimeters(side))
+  pages = viewer.checked_pages(studio_sheet("가쀍뼯이훑", Millimeters(side)))
   expect models_on(pages).sum() == 5
   for page in pages {
-    for band in page.split_text("\n<g transform=\"translate(15 ").list()[1..] {
-      height = if band.contains("<rect") { F64(side) } else { 4.0 }
-      expect band.cut(')').0.to_float() is some(top) and top + height <= 297.0 - 15.0
-    }
+    expect page.squares.all(square => square.corner.y + F64(side) <= 297.0 - 15.0)
+    expect page.labels.all(label => label.position().y <= 297.0 - 15.0)
   }
 }
 
