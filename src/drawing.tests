@@ -1,5 +1,6 @@
 import ./geometry { Segment, Trace }
 import ./hangul
+import ./models { Model, printed }
 import ./paper { Millimeters, Spot }
 import ./parser
 import ./passage
@@ -88,86 +89,6 @@ test "blocks go down the picture, each with its rules beside it, and nothing ove
   }
 }
 
-// A model as it's printed, and the exact routes of its strokes.
-data Model { square: Square, routes: List<List<Stretch>>, brush: F64 }
-
-fn printed(block: Block, sizes: Sizes) -> Model {
-  annotations = annotating.annotate(block.strokes.map(stroke => stroke.trace), sizes)
-  for arrow in annotations.filter_map(annotation => annotation.arrow) {
-    expect annotations.all(other => (other.number_at - arrow.spot).length() > sizes.number_radius())
-  }
-
-  square = viewer.pages(picture([block], sizes))[0].squares[0]
-  routes = block.strokes.map(stroke => samples.stretches(stroke.trace, square.corner, sizes))
-  Model { square, routes, brush: F64(sizes.brush) }
-}
-
-// The program follows a curve by straight pieces, which stray by less than 1% of the square.
-fn Model.is_on(self, stretch: Stretch, spot: Spot) -> Bool {
-  stretch.distance_to(spot) <= @square.side / 100.0 + 2.0 * samples.rounding
-}
-
-data Arrow { center: Spot, heading: Spot }
-
-// An arrowhead points away from its barbs, and has its notch between them and its tip.
-fn Model.arrows(self) -> List<Arrow> {
-  [heads] = @square.elements_of("arrows", "path") else panic("one path has the arrowheads")
-  expect heads.get("fill") == "white"
-  heads.commands().chunks(5).map(outline => {
-    expect outline.map(step => copy step.letter) == ["M", "L", "L", "L", "Z"]
-    [tip, left, notch, right] =
-      outline.flat_map(step => copy step.points) else panic("four corners")
-    tail = (left + right).scale(0.5)
-    heading = (tip - tail).normalize() else panic("an arrowhead has a length")
-    expect 0.0 < (notch - tail).dot(heading) < (tip - tail).length() / 2.0
-    expect @brush / 2.0
-      < (left - right).length()
-      < (tip - tail).length()
-      <= @brush + 4.0 * samples.rounding
-    Arrow { center: (tip + notch).scale(0.5), heading }
-  })
-}
-
-// `alignment` is the least cosine of the angle between the arrow and the stroke.
-fn Model.follows(self, arrow: Arrow, route: [Stretch], alignment: F64) -> Bool {
-  route.any(
-    stretch => @is_on(stretch, arrow.center)
-      and (stretch.to - stretch.from).normalize_or_zero().dot(arrow.heading) > alignment
-  )
-}
-
-fn Model.expect_arrows(self, alignment: F64) {
-  heads = @arrows()
-  discs = @square.elements_of("numbers", "circle")
-  expect heads.size <= @routes.size
-  for arrow in heads {
-    expect @routes.any(route => @follows(arrow, route, alignment))
-
-    // Both centers and the radius are rounded. `printed` tests this exactly, before they are.
-    expect discs.all(
-      disc => (disc.position() - arrow.center).length() > disc.length("r") - 4.0 * samples.rounding
-    )
-  }
-
-  // Only a dot, or a stroke that numbers cover, may go without one.
-  room = @brush / 2.0 + @square.side / 50.0
-  for route in @routes {
-    is_clear = route.any(
-      stretch => stretch.along > 0.0
-        and discs.all(disc => (disc.position() - stretch.to).length() > disc.length("r") + room)
-    )
-    if is_clear { expect heads.any(arrow => @follows(arrow, route, alignment)) }
-  }
-
-  // White only shows if it's painted after the ink.
-  expect @square.elements
-    .map(element => element.get("class"))
-    .filter(class => class != "")
-    .is_sorted_by(
-      class => ["model", "arrows", "numbers"].find(class) else panic("an unknown layer")
-    )
-}
-
 // With a thinner brush, rounding to 0.01 mm leaves an arrowhead with no shape to test.
 type ArrowSizes = Sizes where it.brush >= 0.5
 
@@ -215,78 +136,10 @@ test "a point that's repeated after a curve doesn't turn the arrowhead" {
 test "a stroke that runs down and turns back at its end has an arrowhead that points down" {
   ending: Segment = each(:line(percent(50, 90)), :quadratic(percent(50, 100), percent(50, 80)))
   stroke = Trace { start: percent(50, 0), segments: [:line(percent(50, 100)), ending] }
-  [arrow] = printed(samples.block([stroke]), paper.usual_sizes).arrows() else panic("one arrowhead")
+  shown = printed(samples.block([stroke]), paper.usual_sizes)
+  [arrow] = shown.arrows() else panic("one arrowhead")
   expect arrow.heading.y > 0.99
-}
-
-// A pointer runs straight from its number to the stroke's start, and only leaves out a little of
-// that way where there's a dot on it.
-fn Model.leads(self, pointer: [Command], number: Spot, route: [Stretch]) -> Bool {
-  way = Stretch { from: number, to: route[0].from, along: 0.0 }
-  spots = pointer.flat_map(step => copy step.points)
-  if spots[0] != number or spots.any(spot => way.distance_to(spot) > 3.0 * samples.rounding) {
-    return false
-  }
-
-  is_at_start = (spots[spots.size - 1] - way.to).max_abs_component() <= samples.rounding
-  if spots.size == 2 and is_at_start { return true }
-
-  radius = @square.elements_of("numbers", "circle")[0].length("r")
-  reach = @brush / 2.0 + radius / 12.0 + 0.04
-  dots = @routes.filter(other => other.all(stretch => way.distance_to(stretch.to) <= reach))
-  gap_ends = if is_at_start { spots[1..spots.size - 1] } else { spots[1..] }
-  gap_ends.all(end => dots.any(dot => (dot[0].from - end).length() <= radius / 3.0 + 0.04))
-    and (is_at_start or dots.any(dot => (dot[0].from - way.to).length() <= radius / 3.0 + 0.04))
-}
-
-fn Model.is_on_first_half(self, route: [Stretch], spot: Spot) -> Bool {
-  length = route.sum(stretch => (stretch.to - stretch.from).length())
-  route.any(
-    stretch => stretch.along <= length / 2.0 + @square.side / 100.0 and @is_on(stretch, spot)
-  )
-}
-
-fn Model.expect_numbers(self) {
-  discs = @square.elements_of("numbers", "circle")
-  digits = @square.elements_of("numbers", "text")
-  pointers = @square.elements_of("numbers", "path").map(pointer => pointer.commands())
-  expect discs.size == @routes.size and digits.size == @routes.size
-  for pointer in pointers {
-    expect pointer.chunks(2).all(piece => piece.map(step => copy step.letter) == ["M", "L"])
-  }
-
-  for at, route in @routes {
-    center = discs[at].position()
-    expect digits[at].text == "{at + 1}" and digits[at].get("text-anchor") == "middle"
-    expect digits[at].get("fill") != discs[at].get("fill")
-    expect (digits[at].position() - center).length()
-      <= discs[at].length("r") + 2.0 * samples.rounding
-
-    expect @is_on_first_half(route, center)
-      or pointers.any(pointer => @leads(pointer, center, route))
-
-    inside = center - @square.corner
-    reach = discs[at].length("r") - 3.0 * samples.rounding
-    expect reach <= min(inside.x, inside.y) and max(inside.x, inside.y) <= @square.side - reach
-  }
-
-  for pointer in pointers {
-    expect List
-      .filled_by(discs.size, at => @leads(pointer, discs[at].position(), @routes[at]))
-      .has(true)
-  }
-}
-
-fn Model.has_overlapping_numbers(self) -> Bool {
-  discs = @square.elements_of("numbers", "circle")
-  for at, disc in discs {
-    least = 2.0 * disc.length("r") - 5.0 * samples.rounding
-    if discs[..at].any(other => (other.position() - disc.position()).length() < least) {
-      return true
-    }
-  }
-
-  false
+  shown.expect_arrows_off_numbers()
 }
 
 // Eight numbers always have room, even around a corner of the block.
@@ -297,16 +150,7 @@ test "each number is on its own stroke or points to it, and none overlaps" (
   shown = printed(samples.sketched(sketches), sizes)
   shown.expect_numbers()
   expect not shown.has_overlapping_numbers()
-}
-
-// Fits the strokes into the top left corner of a block, in a square of `side` millionths.
-fn shrunk(traces: [Trace], side: geometry.Fraction) -> Block {
-  corner = geometry.Frame {
-    ..geometry.full_frame,
-    bottom_right: geometry.Point { x: side, y: side },
-  }
-
-  samples.block(traces.map(trace => trace.placed(corner)))
+  shown.expect_arrows_off_numbers()
 }
 
 // The strokes are shrunk, since it's the small ones that a number could cover.
@@ -314,7 +158,10 @@ test "some of every stroke shows, whichever numbers are near it" (
   sketches: Sketches,
   sizes: Sizes,
 ) {
-  shown = printed(shrunk(samples.traces_of(sketches), each(50_000, 200_000, geometry.whole)), sizes)
+  shown = printed(
+    samples.shrunk(samples.traces_of(sketches), each(50_000, 200_000, geometry.whole)),
+    sizes,
+  )
   discs = shown.square.elements_of("numbers", "circle")
   for route in shown.routes {
     spots = [route[0].from] + route.map(stretch => stretch.to)
@@ -324,13 +171,17 @@ test "some of every stroke shows, whichever numbers are near it" (
       )
     )
   }
+
+  shown.expect_arrows_off_numbers()
 }
 
 test "a dot isn't hidden under its number" {
   shown = printed(samples.block([samples.line(50, 50, 50, 50)]), Sizes { brush: 2, square: 36 })
   [disc] = shown.square.elements_of("numbers", "circle") else panic("one number")
-  expect (disc.position() - shown.routes[0][0].from).length() > disc.length("r") + shown.brush / 2.0
+  expect (disc.position() - shown.routes[0][0].from).length()
+    > disc.length("r") + shown.brush() / 2.0
   shown.expect_numbers()
+  shown.expect_arrows_off_numbers()
 }
 
 test "crowded numbers point to their own strokes, and none is left out" {
@@ -344,6 +195,7 @@ test "crowded numbers point to their own strokes, and none is left out" {
   shown.expect_numbers()
   expect shown.square.elements_of("numbers", "path").size >= count - 6
   expect shown.has_overlapping_numbers() == must_overlap
+  shown.expect_arrows_off_numbers()
 }
 
 test "numbers, pointers and rule names can be seen on white paper" {
@@ -394,35 +246,7 @@ test "with a thick brush, the number of a ring under a bar is still on its start
   shown = printed(block, Sizes { brush: 4, square: 60 })
   disc = shown.square.elements_of("numbers", "circle")[6]
   expect (disc.position() - shown.routes[6][0].from).length() < disc.length("r")
-}
-
-fn is_ring(route: [Stretch]) -> Bool {
-  last = route[route.size - 1]
-  last.along > 0.0 and (last.to - route[0].from).length() < 1e-9
-}
-
-// Discs are painted over pointers, in the same red, so a pointer's end has to be clear of them all.
-fn Model.expect_ring_starts(self) {
-  discs = @square.elements_of("numbers", "circle")
-  pointers = @square.elements_of("numbers", "path").map(pointer => pointer.commands())
-  for at, route in @routes {
-    if not is_ring(route) { continue }
-    (start, center, radius) = (route[0].from, discs[at].position(), discs[at].length("r"))
-    if (center - start).length() <= max(radius, 2.0 * samples.rounding) { continue }
-    expect pointers.any(pointer => @leads(pointer, center, route))
-    expect discs.all(
-      disc => (disc.position() - start).length() > 1.2 * radius - 4.0 * samples.rounding
-    )
-  }
-}
-
-// Each bit of `choice` says whether a stroke goes back to its start.
-fn with_rings(traces: [Trace], choice: u8) -> List<Trace> {
-  List.filled_by(traces.size, at => {
-    trace = traces[at]
-    if (choice >> at) & 1 == 0 { return copy trace }
-    Trace { ..trace, segments: trace.segments.first_items(2) + [:line(trace.start)] }
-  })
+  shown.expect_arrows_off_numbers()
 }
 
 test "a model shows where each ring starts, and its numbers keep apart" (
@@ -431,10 +255,14 @@ test "a model shows where each ring starts, and its numbers keep apart" (
   sizes: Sizes,
 ) {
   side = each(50_000, 200_000, geometry.whole)
-  shown = printed(shrunk(with_rings(samples.traces_of(sketches), each(choice, 255)), side), sizes)
+  shown = printed(
+    samples.shrunk(samples.with_rings(samples.traces_of(sketches), each(choice, 255)), side),
+    sizes,
+  )
   shown.expect_numbers()
   shown.expect_ring_starts()
   expect not shown.has_overlapping_numbers()
+  shown.expect_arrows_off_numbers()
 }
 
 test "a ring's start shows when other strokes share it, even if they have no room" {
@@ -451,71 +279,25 @@ test "a ring's start shows when other strokes share it, even if they have no roo
   shown.expect_numbers()
   shown.expect_ring_starts()
   expect shown.has_overlapping_numbers() == must_overlap
+  shown.expect_arrows_off_numbers()
 }
 
 test "the studio style's rings show their starts at any sizes" (sizes: Sizes) {
   studio = samples.studio()
   for syllable in hangul.read_syllables("좋흥") {
-    printed(compiler.compile(studio, syllable), sizes).expect_ring_starts()
+    shown = printed(compiler.compile(studio, syllable), sizes)
+    shown.expect_ring_starts()
+    shown.expect_arrows_off_numbers()
   }
-}
-
-// The share of a round patch of ink that no pointer is painted over, by a grid of points in it.
-fn Model.share_showing(self, dot: Spot, width: F64) -> F64 {
-  var lines = List<(Stretch, F64)>()
-  for pointer in @square.elements_of("numbers", "path") {
-    for piece in pointer.commands().chunks(2) {
-      line = Stretch { from: piece[0].points[0], to: piece[1].points[0], along: 0.0 }
-      lines.push((line, pointer.length("stroke-width") / 2.0))
-    }
-  }
-
-  var inked = 0, showing = 0
-  for x in -7..=7 {
-    for y in -7..=7 {
-      if x * x + y * y > 56 { continue }
-      spot = dot + Vec2 { x: F64(x), y: F64(y) }.scale(width / 15.0)
-      inked += 1
-      if lines.all(((line, reach)) => line.distance_to(spot) >= reach) { showing += 1 }
-    }
-  }
-
-  F64(showing) / F64(inked)
-}
-
-// Where a stroke's ink is written to begin.
-fn Model.start_of(self, at: Size) -> Spot {
-  @square.elements_of("model", "path")[at].commands()[0].points[0]
 }
 
 test "the studio style's dots show with a very fine brush" {
   sizes = each(Sizes { brush: 0.2, square: 36 }, Sizes { brush: 0.5, square: 85 })
   mark: passage.Mark = each(:period, :exclamation, :question)
   shown = printed(compiler.compile_sign(samples.studio(), :mark(mark)), sizes)
-  expect shown.share_showing(shown.start_of(shown.routes.size - 1), shown.brush) == 1.0
+  expect shown.share_showing(shown.start_of(shown.routes.size - 1), shown.brush()) == 1.0
   shown.expect_numbers()
-}
-
-// Either a third of each dot shows, or all of its middle does, as wide as three pointers.
-fn Model.expect_dots(self) {
-  for at, route in @routes {
-    if route[route.size - 1].along > 0.0 { continue }
-    middle = min(@brush, 3.0 * @square.elements_of("numbers", "path")[0].length("stroke-width"))
-    dot = @start_of(at)
-    expect @share_showing(dot, @brush) > 1.0 / 3.0 or @share_showing(dot, middle) == 1.0
-  }
-}
-
-// Each bit of `choice` says whether a stroke is just a dot at its start.
-fn with_dots(traces: [Trace], choice: u8) -> List<Trace> {
-  List.filled_by(traces.size, at => {
-    start = traces[at].start
-    if (choice >> at) & 1 == 0 {
-      copy traces[at]
-    } else {
-      Trace { start, segments: [:line(start)] }
-    }
-  })
+  shown.expect_arrows_off_numbers()
 }
 
 // In thousandths of the square. Generated sizes would seldom have a brush as fine as a pointer.
@@ -531,12 +313,16 @@ test "no pointer hides a dot, whichever stroke it leads to" (
   sizes: Sizes,
   fineness: Fineness,
 ) {
-  strokes = with_dots(with_rings(samples.traces_of(sketches), choice / 2), each(choice, 255))
-  block = shrunk(strokes, each(200_000, geometry.whole))
+  strokes = samples.with_dots(
+    samples.with_rings(samples.traces_of(sketches), choice / 2),
+    each(choice, 255),
+  )
+  block = samples.shrunk(strokes, each(200_000, geometry.whole))
   shown = printed(block, each(sizes, with_fine_brush(sizes, fineness)))
   shown.expect_dots()
   shown.expect_numbers()
   shown.expect_ring_starts()
+  shown.expect_arrows_off_numbers()
 }
 
 test "many pointers together don't hide a dot that's wider than any of them" (fineness: Fineness) {
@@ -544,6 +330,7 @@ test "many pointers together don't hide a dot that's wider than any of them" (fi
   shown = printed(dots, with_fine_brush(paper.usual_sizes, fineness))
   shown.expect_dots()
   shown.expect_numbers()
+  shown.expect_arrows_off_numbers()
 }
 
 // A teacher may write a dot as a very short stroke.
@@ -557,8 +344,9 @@ test "no pointer hides a short stroke by lying along it" {
   })
 
   shown = printed(block, Sizes { brush: 0.2, square: 36 })
-  expect shown.routes[0].any(stretch => shown.share_showing(stretch.to, shown.brush) == 1.0)
+  expect shown.routes[0].any(stretch => shown.share_showing(stretch.to, shown.brush()) == 1.0)
   shown.expect_numbers()
+  shown.expect_arrows_off_numbers()
 }
 
 test "a pointer goes all the way to a dot that it can't hide" {
@@ -569,12 +357,13 @@ test "a pointer goes all the way to a dot that it can't hide" {
 
   [pointer] = shown.square.elements_of("numbers", "path") else panic("one pointer")
   expect pointer.commands().last()?.points == [shown.start_of(0)]
+  shown.expect_arrows_off_numbers()
 }
 
 test "each of a row of fine dots has a pointer in one piece, which ends next to it" {
   dots = List.filled_by(3, at => samples.line(50 + 10 * at, 90, 50 + 10 * at, 90))
   sizes = Sizes { brush: each(0.2, 0.4), square: 36 }
-  shown = printed(shrunk(dots, each(250_000, 400_000)), sizes)
+  shown = printed(samples.shrunk(dots, each(250_000, 400_000)), sizes)
   discs = shown.square.elements_of("numbers", "circle")
   pointers = shown.square.elements_of("numbers", "path")
   expect pointers.size == 3
@@ -583,4 +372,6 @@ test "each of a row of fine dots has a pointer in one piece, which ends next to 
     expect (end - shown.start_of(at)).length() < 0.5
     expect (end - discs[at].position()).length() > discs[at].length("r") + 1.0
   }
+
+  shown.expect_arrows_off_numbers()
 }

@@ -74,6 +74,37 @@ pub fn traces_of(sketches: [Sketch]) -> List<Trace> {
 
 pub fn sketched(sketches: [Sketch]) -> Block { block(traces_of(sketches)) }
 
+// Each bit of `choice` says whether a stroke goes back to its start.
+pub fn with_rings(traces: [Trace], choice: u8) -> List<Trace> {
+  List.filled_by(traces.size, at => {
+    trace = traces[at]
+    if (choice >> at) & 1 == 0 { return copy trace }
+    Trace { ..trace, segments: trace.segments.first_items(2) + [:line(trace.start)] }
+  })
+}
+
+// Each bit of `choice` says whether a stroke is just a dot at its start.
+pub fn with_dots(traces: [Trace], choice: u8) -> List<Trace> {
+  List.filled_by(traces.size, at => {
+    start = traces[at].start
+    if (choice >> at) & 1 == 0 {
+      copy traces[at]
+    } else {
+      Trace { start, segments: [:line(start)] }
+    }
+  })
+}
+
+// Fits the strokes into the top left corner of a block, in a square of `side` millionths.
+pub fn shrunk(traces: [Trace], side: geometry.Fraction) -> Block {
+  corner = geometry.Frame {
+    ..geometry.full_frame,
+    bottom_right: geometry.Point { x: side, y: side },
+  }
+
+  block(traces.map(trace => trace.placed(corner)))
+}
+
 // A rule's name, as a few of the characters that a name can have, repeated.
 pub data Name { picks: Picks, repeats: Repeats }
 type Picks = List<u8> where 1 <= it.size <= 4
