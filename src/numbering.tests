@@ -2,12 +2,8 @@ import ./annotating { Annotation, annotate }
 import ./compiler
 import ./geometry { Point, Trace }
 import ./hangul
-import ./samples { Sketches }
-
-// The block runs from 10 to 92 mm.
-const large = Sizes { brush: 2, square: 102 }
-
-fn is_at(spot: Spot, x: F64, y: F64) -> Bool { (spot - Vec2 { x, y }).length() < 0.001 }
+import ./models { printed }
+import ./samples { Sketches, is_at, large, percent }
 
 fn are_apart(annotations: [Annotation], sizes: Sizes) -> Bool {
   for at, annotation in annotations {
@@ -21,15 +17,21 @@ fn are_apart(annotations: [Annotation], sizes: Sizes) -> Bool {
   true
 }
 
-test "a number marks a stroke's start, and an arrow points to its end" {
-  found = annotate([samples.line(100, 0, 0, 0), samples.line(50, 50, 50, 100)], large)
-  expect is_at(found[0].number_at, 92.0, 10.0) and is_at(found[1].number_at, 51.0, 51.0)
-  expect found[0].arrow is some(left)
-    and is_at(left.spot, 10.0, 10.0)
-    and is_at(left.heading, -1.0, 0.0)
-  expect found[1].arrow is some(down)
-    and is_at(down.spot, 51.0, 92.0)
-    and is_at(down.heading, 0.0, 1.0)
+test "each stroke has its number, where it starts" {
+  block = samples.block([
+    Trace {
+      start: percent(0, 0),
+      segments: [:line(percent(75, 0)), :quadratic(percent(75, 100), percent(0, 100))],
+    },
+    Trace {
+      start: percent(100, 100),
+      segments: [:cubic(percent(75, 100), percent(75, 0), percent(100, 0))],
+    },
+  ])
+  square = printed(block, large).square
+  expect square.elements_of("numbers", "text").map(digits => copy digits.text) == ["1", "2"]
+  expect square.elements_of("numbers", "circle").map(disc => "{disc.get("cx")},{disc.get("cy")}")
+    == ["10,10", "92,92"]
 }
 
 test "strokes that begin at one corner have their numbers along their own sides" {
@@ -47,41 +49,46 @@ test "a number stays on the first half of a stroke that ends in a hook" {
   expect second.pointer is some(pointer) and is_at(pointer.way.to, 10.0, 10.0)
 }
 
-type Entry = Int where 0 <= it <= 25
-type Return = Int where 0 <= it <= 100
-
-// A brush may begin by going backward, and end by going back. Each is in percent of the stroke.
-test "going back over a stroke at either end never turns its arrowhead round" (
-  entry: Entry,
-  back: Return,
-  others: Sketches,
+// Eight numbers always have room, even around a corner of the block.
+test "each number is on its own stroke or points to it, and none overlaps" (
+  sketches: Sketches,
   sizes: Sizes,
 ) {
-  (x, y, to_x, to_y) = each((0, 50, 100, 50), (30, 90, 30, 20), (90, 10, 50, 60), (10, 0, 20, 30))
-  [start, first, last, end] = [entry, 0, 100, 100 - back].map(percent => Point {
-    x: x * 10_000 + (to_x - x) * percent * 100,
-    y: y * 10_000 + (to_y - y) * percent * 100,
-  }) else panic("four points")
-
-  var traces: List<Trace> = [Trace { start, segments: [:line(first), :line(last), :line(end)] }]
-  traces.append(samples.traces_of(others))
-  forward = (sizes.spot(last) - sizes.spot(first)).normalize_or_zero()
-  if annotate(traces, sizes)[0].arrow is some(arrow) { expect arrow.heading.dot(forward) > 0.999 }
+  shown = printed(samples.sketched(sketches), sizes)
+  shown.expect_numbers()
+  expect not shown.has_overlapping_numbers()
+  shown.expect_arrows_off_numbers()
 }
 
-test "an arrowhead at the very point where a stroke turns back points forward" {
-  var turning = samples.line(1, 50, 0, 50)
-  for x in [1_000_000, 790_000] { turning.segments.push(:line(Point { x, y: 500_000 })) }
-  found = annotate([turning, samples.line(30, 0, 0, 0)], Sizes { brush: 0.02, square: 0.04 })
-  expect found[0].arrow is some(arrow) and is_at(arrow.heading, 1.0, 0.0)
+// The strokes are shrunk, since it's the small ones that a number could cover.
+test "some of every stroke shows, whichever numbers are near it" (
+  sketches: Sketches,
+  sizes: Sizes,
+) {
+  shown = printed(
+    samples.shrunk(samples.traces_of(sketches), each(50_000, 200_000, geometry.whole)),
+    sizes,
+  )
+  discs = shown.square.elements_of("numbers", "circle")
+  for route in shown.routes {
+    spots = [route[0].from] + route.map(stretch => stretch.to)
+    expect spots.any(
+      spot => discs.all(
+        disc => (disc.position() - spot).length() >= disc.length("r") - 3.0 * samples.rounding
+      )
+    )
+  }
+
+  shown.expect_arrows_off_numbers()
 }
 
-test "a thick brush doesn't carry the arrowhead back to a stroke's entry" {
-  var entered = samples.line(0, 0, 90, 10)
-  entered.start = Point { x: 844_000, y: 170_000 }
-  entered.segments.push(:line(Point { x: 500_000, y: 600_000 }))
-  found = annotate([entered, samples.line(0, 0, 10, 0)], Sizes { brush: 0.02, square: 0.04 })
-  expect found[0].arrow is some(arrow) and arrow.heading.x < 0.0 < arrow.heading.y
+test "a dot isn't hidden under its number" {
+  shown = printed(samples.block([samples.line(50, 50, 50, 50)]), Sizes { brush: 2, square: 36 })
+  [disc] = shown.square.elements_of("numbers", "circle") else panic("one number")
+  expect (disc.position() - shown.routes[0][0].from).length()
+    > disc.length("r") + shown.brush() / 2.0
+  shown.expect_numbers()
+  shown.expect_arrows_off_numbers()
 }
 
 test "dots in one place have no arrows, and their numbers point to them" {
@@ -90,6 +97,20 @@ test "dots in one place have no arrows, and their numbers point to them" {
   expect found.all(
     annotation => annotation.pointer is some(pointer) and is_at(pointer.way.to, 10.0, 10.0)
   )
+}
+
+test "crowded numbers point to their own strokes, and none is left out" {
+  corners = [
+    samples.line(0, 0, 0, 0),
+    samples.line(70, 30, 70, 40),
+    samples.line(100, 100, 90, 100),
+  ]
+  (count, must_overlap) = each((24, false), (150, true))
+  shown = printed(samples.block(List.filled_by(count, at => corners[at % 3])), paper.usual_sizes)
+  shown.expect_numbers()
+  expect shown.square.elements_of("numbers", "path").size >= count - 6
+  expect shown.has_overlapping_numbers() == must_overlap
+  shown.expect_arrows_off_numbers()
 }
 
 test "any strokes can be numbered, within the square" (traces: List<Trace>, sizes: Sizes) {

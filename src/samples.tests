@@ -118,6 +118,11 @@ pub fn block_named(name: Name) -> Block {
   named
 }
 
+// The block runs from 10 to 92 mm.
+pub const large = Sizes { brush: 2, square: 102 }
+
+pub fn is_at(spot: Spot, x: F64, y: F64) -> Bool { (spot - Vec2 { x, y }).length() < 0.001 }
+
 // Returns a stroke's exact route on the page, in the square that has that corner.
 pub fn commands(trace: Trace, corner: Spot, sizes: Sizes) -> List<Command> {
   var route: List<(Text, List<Point>)> = [("M", [trace.start])]
