@@ -2,6 +2,15 @@
 import server/scenarios { CommandResult, read_file, run_command, write_file }
 import ./samples
 
+// A name and its contents.
+type File = (Str, [u8])
+
+fn with_files(files: [File], scene: fn()) {
+  scenarios.run(main, autostart: false, files: files, scene)
+}
+
+// Styles
+
 const small_style = """
   layout beside when final none \{ across \{ 1: draw initial  1: draw vowel } }
   part stem \{ stroke 50,0 to 50,100 }
@@ -13,6 +22,8 @@ const small_style = """
   letter ㅣ \{ draw stem }
   """
 
+const small: [File] = [("small", small_style)]
+
 const tie_message = """
   can't draw 거: these rules for ㄱ tie
       ㄱ slanted (line 4)
@@ -21,9 +32,80 @@ const tie_message = """
 
   """
 
-fn with_tool(scene: fn()) {
-  scenarios.run(main, autostart: false, files: [("small", small_style)], scene)
-}
+const marked_style = """
+  layout open when final none \{ across \{ 1: draw initial   1: draw vowel } }
+  layout closed when final any \{ down \{ 2: across \{ 1: draw initial   1: draw vowel }   1: draw final } }
+  letter ㄱ \{ stroke 0,10 to 80,10 to 80,90 }
+  letter ㄴ \{ stroke 10,10 to 10,90 to 90,90 }
+  letter ㄷ \{ stroke 10,10 to 90,10   draw ㄴ }
+  letter ㄹ \{ down \{ 1: draw ㄱ   1: draw ㄷ } }
+  letter ㅣ \{ stroke 50,0 to 50,100 }
+  letter ㅏ \{ draw ㅣ   stroke 50,50 to 100,50 }
+  mark period \{ stroke 20,90 to 20,90 }
+  mark comma \{ stroke 20,85 to 15,100 }
+  mark exclamation \{ down \{ 7: stroke 50,0 to 50,100   2: gap   1: stroke 50,50 to 50,50 } }
+
+  """
+
+const marked: [File] = [("marked", marked_style)]
+
+const my_style = """
+  square 45 mm
+  layout open when final none \{ across \{ 1: draw initial   1: draw vowel } }
+  part stem \{ stroke 50,0 to 50,100 }
+  part later \{ }
+  letter ㄱ \{ stroke 0,10 to 80,10 to 80,90 }
+  letter ㄷ wide when vowel ㅏ \{ stroke 10,10 to 90,10   stroke 10,10 to 10,90 to 90,90 }
+  letter ㅅ \{ draw later }
+  letter ㅣ \{ draw stem }
+  letter ㅏ \{ draw stem   stroke 50,50 to 100,50 }
+  letter ㅓ \{ stroke 0,50 to 50,50   draw stem }
+
+  """
+
+const other_style = """
+  brush 5 mm
+  square 60 mm
+  layout side when final none \{ across \{ 3: draw initial   2: draw vowel } }
+  layout stack when final any \{ down \{ 2: across \{ 1: draw initial   1: draw vowel }   1: draw final } }
+  part stem \{ stroke 30,0 to 50,10   stroke 50,10 to 50,100 }
+  letter ㄱ \{ stroke 0,0 to 100,0 to 100,100 }
+  letter ㄱ flat when as final \{ stroke 0,20 to 100,20 to 100,80 }
+  letter ㄴ \{ stroke 0,0 to 0,100 to 100,100 }
+  letter ㄷ \{ stroke 0,0 to 100,0   draw ㄴ }
+  letter ㅅ \{ stroke 50,0 to 0,100   stroke 40,40 to 100,100 }
+  letter ㅣ \{ draw stem }
+  letter ㅏ \{ draw stem   stroke 50,40 to 100,40 }
+  mark exclamation \{ stroke 50,0 to 50,70   stroke 50,90 to 50,90 }
+
+  """
+
+const mine_and_other: [File] = [("mine.hoek", my_style), ("other.hoek", other_style)]
+
+const open_layout = `layout open when final none { across { 1: draw initial   1: draw vowel } }`
+const closed_layout = `layout closed when final any { down { 2: across { 1: draw initial   1: draw vowel }   1: draw final } }`
+const giyeok = `letter ㄱ { stroke 0,10 to 80,10 to 80,90 }`
+const nieun = `letter ㄴ { stroke 10,10 to 10,90 to 90,90 }`
+const stem = `letter ㅣ { stroke 50,0 to 50,100 }`
+const sweeping = `letter ㄱ sweeping when as initial { stroke 0,0 to 90,0 to 0,100 }`
+const giyeok_style = "{open_layout}\n{giyeok}\n{stem}\n"
+const nieun_style = "{open_layout}\n{nieun}\n{stem}\n"
+const both_style = "{open_layout}\n{giyeok}\n{nieun}\n{stem}\n"
+
+const mine_and_two_lenders: [File] = [
+  ("mine.hoek", giyeok_style),
+  ("a.hoek", nieun_style),
+  ("b.hoek", both_style),
+]
+
+const sweeping_style = """
+  {open_layout}
+  {stem}
+  letter ㅏ \{ draw ㅣ   stroke 50,50 to 100,50 }
+  {giyeok}
+  letter ㄱ sweeping when as initial and vowel ㅏ ㅣ \{ stroke 0,0 to 90,0 to 0,100 }
+
+  """
 
 test "explain names the rules behind each stroke" with scenarios {
   stdout = """
@@ -37,7 +119,7 @@ test "explain names the rules behind each stroke" with scenarios {
        2  vowel    ㅣ (line 8) > stem (line 2)
 
     """
-  with_tool(() => {
+  with_files(small, () => {
     expect run_command("explain small ㄱㅏ 기") == CommandResult { stdout }
     expect run_command("explain small", input: "\u{feff}가\r\nㄱㅣ\r\n") == CommandResult { stdout }
   })
@@ -47,7 +129,7 @@ test "every syllable that can't be drawn is reported, and none is printed" with 
   stderr = tie_message
     + "can't draw 나 니: no rule for ㄴ applies\n"
     + "can't draw 각 간 갇 갈 감 갑 and 2 more: no layout applies\n"
-  with_tool(() => {
+  with_files(small, () => {
     expect run_command("explain small 가거나나니 각간갇갈감갑갓강")
       == CommandResult { exit_code: 1, stderr }
   })
@@ -63,7 +145,7 @@ test "every rule in a tie is named, by check too, but not one that they beat" wi
         ㄱ fourth (line 9)
       Narrow
     """
-  with_tool(() => {
+  with_files(small, () => {
     write_file("tied", small_style + "\n" + extra)
     expect run_command("explain tied 거").stderr.starts_with("can't draw 거: {tied}")
     expect run_command("check tied").stdout.contains(tied)
@@ -78,7 +160,7 @@ test "a tie between layouts names them" with scenarios {
       Narrow their conditions, or add a rule for just the cases that they share.
 
     """
-  with_tool(() => {
+  with_files(small, () => {
     write_file(
       "tied",
       small_style + "\n" + `layout again when final none { draw initial  draw vowel }`,
@@ -88,7 +170,7 @@ test "a tie between layouts names them" with scenarios {
 }
 
 test "bad input has a message and an exit code" with scenarios {
-  with_tool(() => {
+  with_files(small, () => {
     write_file("broken", "\npart a \{ strok }")
     expect run_command("explain broken 가") == CommandResult {
       exit_code: 1,
@@ -108,7 +190,7 @@ test "bad input has a message and an exit code" with scenarios {
 }
 
 test "check reports on the whole style" with scenarios {
-  with_tool(() => {
+  with_files(small, () => {
     checked = run_command("check small")
     expect checked.exit_code == 1 and checked.stderr == ""
     expect checked.stdout.contains(
@@ -119,7 +201,7 @@ test "check reports on the whole style" with scenarios {
 }
 
 test "an unused rule is only a note" with scenarios {
-  with_tool(() => {
+  with_files(small, () => {
     write_file("spare", "part spare \{}\n" + samples.studio_text)
     expect run_command("check spare") == CommandResult {
       stdout: "note: spare (line 1) is never used\n11,172 of 11,172 syllables can be drawn.\n",
@@ -132,7 +214,7 @@ test "check tells a layout from a part of the same name" with scenarios {
     + `  layout y when vowel ㅏ ㅓ and final none { draw initial  draw vowel }`
     + `  layout z when vowel ㅓ and final none { draw initial  draw vowel }`
   notes = "note: layout y (line 1) is never used\nnote: x (line 1) is never used\n"
-  with_tool(() => {
+  with_files(small, () => {
     write_file("twins", rules + "\n" + samples.studio_text)
     expect run_command("check twins")
       == CommandResult { stdout: notes + "11,172 of 11,172 syllables can be drawn.\n" }
@@ -142,7 +224,7 @@ test "check tells a layout from a part of the same name" with scenarios {
 test "a letter whose parts all draw nothing is reported, and not left off the sheet"
     with scenarios {
   message = "can't draw 안: ㄴ (line 71) draws nothing\n"
-  with_tool(() => {
+  with_files(small, () => {
     write_file(
       "bare",
       samples.studio_text
@@ -157,7 +239,7 @@ test "a letter whose parts all draw nothing is reported, and not left off the sh
 }
 
 test "draw prints or saves a picture, at the sizes that are asked for" with scenarios {
-  with_tool(() => {
+  with_files(small, () => {
     printed = run_command("draw small 가 --square 90").stdout
     expect printed.contains(`<rect width="90"`) and printed.contains(`stroke-width="2.4"`)
     expect run_command("draw small 가 --square 90 -o out.svg") == CommandResult {}
@@ -169,7 +251,7 @@ test "draw prints or saves a picture, at the sizes that are asked for" with scen
 }
 
 test "a failed run leaves the files as they were" with scenarios {
-  with_tool(() => {
+  with_files(small, () => {
     write_file("out.svg", "last week's")
     expect run_command("draw small 가거 -o out.svg")
       == CommandResult { exit_code: 1, stderr: tie_message }
@@ -182,42 +264,23 @@ test "a failed run leaves the files as they were" with scenarios {
 }
 
 test "sheet saves pages to print, unless there's a tie" with scenarios {
-  with_tool(() => {
+  with_files(small, () => {
     expect run_command("sheet small 가 ㄱㅣ -o lesson.html") == CommandResult {}
     expect read_file("lesson.html") is some(html) and html.count(`class="model"`) == 2
     expect run_command("sheet small 가거") == CommandResult { exit_code: 1, stderr: tie_message }
   })
 }
 
-const marked_style = """
-  layout open when final none \{ across \{ 1: draw initial   1: draw vowel } }
-  layout closed when final any \{ down \{ 2: across \{ 1: draw initial   1: draw vowel }   1: draw final } }
-  letter ㄱ \{ stroke 0,10 to 80,10 to 80,90 }
-  letter ㄴ \{ stroke 10,10 to 10,90 to 90,90 }
-  letter ㄷ \{ stroke 10,10 to 90,10   draw ㄴ }
-  letter ㄹ \{ down \{ 1: draw ㄱ   1: draw ㄷ } }
-  letter ㅣ \{ stroke 50,0 to 50,100 }
-  letter ㅏ \{ draw ㅣ   stroke 50,50 to 100,50 }
-  mark period \{ stroke 20,90 to 20,90 }
-  mark comma \{ stroke 20,85 to 15,100 }
-  mark exclamation \{ down \{ 7: stroke 50,0 to 50,100   2: gap   1: stroke 50,50 to 50,50 } }
-
-  """
-
-fn with_marks(scene: fn()) {
-  scenarios.run(main, autostart: false, files: [("marked", marked_style)], scene)
-}
-
 test "a plan keeps the text's words, marks and line breaks" with scenarios {
   input = "기린 나가다\n\n  난   ㄱㅣㄹ 가 \nㄷㅏㄹ린다!\n가.\n"
-  with_marks(() => {
+  with_files(marked, () => {
     expect run_command("copybook marked --plan", input: input)
       == CommandResult { stdout: "page 1\n기린\n나가다\npage 2\n난_길_가\n달린다!\npage 3\n가.\n" }
   })
 }
 
 test "a plan in columns has longer lines" with scenarios {
-  with_marks(() => {
+  with_files(marked, () => {
     expect run_command(
       "copybook marked 기린, 나가다 난 길 가다가 기다린다. 달린다! --down --blank 0 --plan"
     )
@@ -229,7 +292,7 @@ test "a plan in columns has longer lines" with scenarios {
 
 test "a plan breaks long words" with scenarios {
   input = "난 기다린다! 가 가나다라가나다라길 간다\n"
-  with_marks(() => {
+  with_files(marked, () => {
     expect run_command("copybook marked --square 45 --trace 0 --blank 0 --plan", input: input)
       == CommandResult {
         stdout: "page 1\n난\n기다린\n다!_가\n가나다라\n가나다라\npage 2\n길_간다\n",
@@ -238,7 +301,7 @@ test "a plan breaks long words" with scenarios {
 }
 
 test "copybook prints or saves its pages or its plan, as the options say" with scenarios {
-  with_marks(() => {
+  with_files(marked, () => {
     command = "copybook marked 가 나! --square 20 --brush 1.25 --trace 2 --blank 9"
     html = run_command(command).stdout
     expect html.count(`class="model"`) == 3 and html.count(`class="tracing"`) == 6
@@ -279,7 +342,7 @@ test "the plan and the pages refuse the same things, and leave the files alone" 
     ("marked 가 --brush 36", 2, "a 36 mm brush doesn't fit in a 36 mm square"),
     ("marked", 2, "there are no syllables to draw"),
   )
-  with_marks(() => {
+  with_files(marked, () => {
     write_file("tied", marked_style + tied_rules)
     write_file("out", "last week's")
     for options in ["", " --plan", " -o out", " --plan -o out"] {
@@ -293,7 +356,7 @@ test "the plan and the pages refuse the same things, and leave the files alone" 
 
 test "copybook doesn't overwrite its style, and says if it can't write" with scenarios {
   command = each("copybook marked 가", "copybook marked 가 --plan")
-  with_marks(() => {
+  with_files(marked, () => {
     expect run_command("{command} -o ./marked")
       == CommandResult { exit_code: 2, stderr: "--out would overwrite the style\n" }
     expect run_command("{command} -o absent/out").exit_code == 3
@@ -302,14 +365,14 @@ test "copybook doesn't overwrite its style, and says if it can't write" with sce
 
 test "--trace and --blank are whole numbers from 0 to 9" with scenarios {
   option = "{each("--trace", "--blank")} {each("10", "-1", "1.5", "two")}"
-  with_marks(() => {
+  with_files(marked, () => {
     expect run_command("copybook marked 가 --square 10 {option}").exit_code == 2
   })
 }
 
 test "the other commands refuse punctuation, and check says nothing of marks" with scenarios {
   stderr = "in 가., . isn't a modern Korean letter or syllable\n"
-  with_marks(() => {
+  with_files(marked, () => {
     for command in ["sheet", "draw", "explain"] {
       expect run_command("{command} marked 가.") == CommandResult { exit_code: 1, stderr }
     }
@@ -317,42 +380,6 @@ test "the other commands refuse punctuation, and check says nothing of marks" wi
     write_file("unmarked", marked_style.cut_text("mark ").0)
     expect run_command("check marked") == run_command("check unmarked")
   })
-}
-
-const my_style = """
-  square 45 mm
-  layout open when final none \{ across \{ 1: draw initial   1: draw vowel } }
-  part stem \{ stroke 50,0 to 50,100 }
-  part later \{ }
-  letter ㄱ \{ stroke 0,10 to 80,10 to 80,90 }
-  letter ㄷ wide when vowel ㅏ \{ stroke 10,10 to 90,10   stroke 10,10 to 10,90 to 90,90 }
-  letter ㅅ \{ draw later }
-  letter ㅣ \{ draw stem }
-  letter ㅏ \{ draw stem   stroke 50,50 to 100,50 }
-  letter ㅓ \{ stroke 0,50 to 50,50   draw stem }
-
-  """
-
-const other_style = """
-  brush 5 mm
-  square 60 mm
-  layout side when final none \{ across \{ 3: draw initial   2: draw vowel } }
-  layout stack when final any \{ down \{ 2: across \{ 1: draw initial   1: draw vowel }   1: draw final } }
-  part stem \{ stroke 30,0 to 50,10   stroke 50,10 to 50,100 }
-  letter ㄱ \{ stroke 0,0 to 100,0 to 100,100 }
-  letter ㄱ flat when as final \{ stroke 0,20 to 100,20 to 100,80 }
-  letter ㄴ \{ stroke 0,0 to 0,100 to 100,100 }
-  letter ㄷ \{ stroke 0,0 to 100,0   draw ㄴ }
-  letter ㅅ \{ stroke 50,0 to 0,100   stroke 40,40 to 100,100 }
-  letter ㅣ \{ draw stem }
-  letter ㅏ \{ draw stem   stroke 50,40 to 100,40 }
-  mark exclamation \{ stroke 50,0 to 50,70   stroke 50,90 to 50,90 }
-
-  """
-
-fn with_two_styles(scene: fn()) {
-  files: [(Str, [u8])] = [("mine.hoek", my_style), ("other.hoek", other_style)]
-  scenarios.run(main, autostart: false, files: files, scene)
 }
 
 test "a borrowed syllable has the other style's rules, and its neighbors have mine" with scenarios {
@@ -374,7 +401,7 @@ test "a borrowed syllable has the other style's rules, and its neighbors have mi
        3  vowel    ㅓ (line 10) > stem (line 3)
 
     """
-  with_two_styles(() => {
+  with_files(mine_and_other, () => {
     expect run_command("explain mine.hoek 가 ㄴㅏ 거 --borrow other.hoek")
       == CommandResult { stdout }
   })
@@ -408,14 +435,14 @@ test "a syllable with no variant, no layout or a blank letter is borrowed whole"
        4  vowel    ㅣ (line 11) > stem (line 5)
 
     """
-  with_two_styles(() => {
+  with_files(mine_and_other, () => {
     expect run_command("explain mine.hoek 다디각시 --borrow other.hoek") == CommandResult { stdout }
   })
 }
 
 test "a plan is ruled by my square, and doesn't show what's borrowed" with scenarios {
   command = "copybook mine.hoek --borrow other.hoek --blank 0 --plan"
-  with_two_styles(() => {
+  with_files(mine_and_other, () => {
     expect run_command(command, input: "가나다! 거 각\n시다\n")
       == CommandResult { stdout: "page 1\n가나다!\n거_각\npage 2\n시다\n" }
   })
@@ -430,7 +457,7 @@ test "if neither style can draw it, each one's reason is given with its file" wi
 
     """
   command = each("sheet", "copybook", "copybook --plan", "draw", "explain")
-  with_two_styles(() => {
+  with_files(mine_and_other, () => {
     expect run_command("{command} mine.hoek 가 너 나 걱 먹 너 --borrow other.hoek")
       == CommandResult { exit_code: 1, stderr }
   })
@@ -438,7 +465,7 @@ test "if neither style can draw it, each one's reason is given with its file" wi
 
 test "the other style is read right after mine, even if nothing is borrowed" with scenarios {
   command = each("sheet", "copybook", "draw", "explain")
-  with_two_styles(() => {
+  with_files(mine_and_other, () => {
     write_file("broken.hoek", "letter ㄴ \{ stroke 0,0 to 0,101 }\n")
     broken = run_command("{command} mine.hoek 가 --borrow broken.hoek")
     expect broken.exit_code == 1 and broken.stderr.starts_with("broken.hoek:1:")
@@ -456,7 +483,7 @@ test "the other style is read right after mine, even if nothing is borrowed" wit
 
 test "--out doesn't overwrite the other style, even if nothing is borrowed" with scenarios {
   command = "{each("sheet", "copybook", "draw")} mine.hoek {each("나", "가")} --borrow other.hoek"
-  with_two_styles(() => {
+  with_files(mine_and_other, () => {
     expect run_command("{command} -o other.hoek")
       == CommandResult { exit_code: 2, stderr: "--out would overwrite the style to borrow from\n" }
     expect run_command("{command} -o mine.hoek")
@@ -467,7 +494,7 @@ test "--out doesn't overwrite the other style, even if nothing is borrowed" with
 
 test "a tie in my style stops the run, though the other style could draw it" with scenarios {
   stderr = "small: {tie_message}A syllable with a tie in small isn't borrowed.\n"
-  with_tool(() => {
+  with_files(small, () => {
     write_file("studio", samples.studio_text)
     write_file("out", "last week's")
     for command in ["sheet -o out", "copybook -o out", "copybook --plan", "draw", "explain"] {
@@ -483,7 +510,7 @@ test "a tie in my style stops the run, though the other style could draw it" wit
 }
 
 test "check doesn't borrow" with scenarios {
-  with_two_styles(() => {
+  with_files(mine_and_other, () => {
     refused = run_command("check mine.hoek --borrow other.hoek")
     expect refused.exit_code == 2 and refused.stdout == ""
   })
@@ -503,7 +530,7 @@ test "each style's blocks are inked as it would ink them, with my brush and squa
     (" --brush 1.25", " --brush 1.25 --square 45"),
     (" --square 30", " --brush 2.4 --square 30"),
   )
-  with_two_styles(() => {
+  with_files(mine_and_other, () => {
     expect inks("{command} mine.hoek 가나거각 --borrow other.hoek{options}")
       == inks("{command} mine.hoek 가{options}")
         + inks("{command} other.hoek 나{sizes}")
@@ -513,7 +540,7 @@ test "each style's blocks are inked as it would ink them, with my brush and squa
 }
 
 test "captions, pictures and the key say which blocks are borrowed" with scenarios {
-  with_two_styles(() => {
+  with_files(mine_and_other, () => {
     picture = run_command("draw mine.hoek 가나 --borrow other.hoek").stdout
     expect picture.contains(">가 (ㄱㅏ), layout open<")
     expect picture.contains(">나 (ㄴㅏ), layout side, borrowed<")
@@ -532,31 +559,13 @@ test "captions, pictures and the key say which blocks are borrowed" with scenari
 
 test "--borrow changes nothing if my style can draw it all" with scenarios {
   command = each("sheet", "copybook", "draw", "explain")
-  with_two_styles(() => {
+  with_files(mine_and_other, () => {
     alone = run_command("{command} mine.hoek 가다거")
     expect alone.exit_code == 0
     for file in ["other.hoek", "mine.hoek"] {
       expect run_command("{command} mine.hoek 가다거 --borrow {file}") == alone
     }
   })
-}
-
-const open_layout = `layout open when final none { across { 1: draw initial   1: draw vowel } }`
-const closed_layout = `layout closed when final any { down { 2: across { 1: draw initial   1: draw vowel }   1: draw final } }`
-const giyeok = `letter ㄱ { stroke 0,10 to 80,10 to 80,90 }`
-const nieun = `letter ㄴ { stroke 10,10 to 10,90 to 90,90 }`
-const stem = `letter ㅣ { stroke 50,0 to 50,100 }`
-const giyeok_style = "{open_layout}\n{giyeok}\n{stem}\n"
-const nieun_style = "{open_layout}\n{nieun}\n{stem}\n"
-const both_style = "{open_layout}\n{giyeok}\n{nieun}\n{stem}\n"
-
-fn with_three_styles(scene: fn()) {
-  files: [(Str, [u8])] = [
-    ("mine.hoek", giyeok_style),
-    ("a.hoek", nieun_style),
-    ("b.hoek", both_style),
-  ]
-  scenarios.run(main, autostart: false, files: files, scene)
 }
 
 fn given_twice(option: Str) -> CommandResult {
@@ -570,7 +579,7 @@ test "a second --borrow is refused, and the first one's style is kept" with scen
        2  vowel    ㅣ (line 3)
 
     """
-  with_three_styles(() => {
+  with_files(mine_and_two_lenders, () => {
     expect run_command("sheet mine.hoek 니 --borrow a.hoek --borrow b.hoek -o a.hoek")
       == given_twice("--borrow")
     expect run_command("explain a.hoek 니") == CommandResult { stdout }
@@ -588,20 +597,18 @@ test "no option takes a value twice, even the same one or by its other name" wit
     ("draw", "--out", "-o first -o second"),
     ("draw -o first", "--brush", "--brush 1 --brush 2"),
   )
-  with_three_styles(() => {
+  with_files(mine_and_two_lenders, () => {
     expect run_command("{command} mine.hoek 기 {arguments}") == given_twice(option)
     expect read_file("first") is none and read_file("second") is none
   })
 }
 
 test "an option that takes no value may be repeated" with scenarios {
-  with_three_styles(() => {
+  with_files(mine_and_two_lenders, () => {
     expect run_command("copybook mine.hoek 기 --plan --down --plan --down")
       == CommandResult { stdout: "page 1\n기\n" }
   })
 }
-
-const sweeping = `letter ㄱ sweeping when as initial { stroke 0,0 to 90,0 to 0,100 }`
 
 test "a variant after a comment and U+2028 is drawn" with scenarios {
   stdout = """
@@ -610,7 +617,7 @@ test "a variant after a comment and U+2028 is drawn" with scenarios {
        2  vowel    ㅣ (line 3)
 
     """
-  with_three_styles(() => {
+  with_files(mine_and_two_lenders, () => {
     write_file("mine.hoek", "{giyeok_style}# note\u{2028}{sweeping}\n")
     expect run_command("explain mine.hoek 기") == CommandResult { stdout }
   })
@@ -629,7 +636,7 @@ test "both styles are read past an opening comment, whatever ends their lines" w
     """
   side_layout = open_layout.replace("open", "side")
   other = "# to borrow from\n\n{side_layout}\n{giyeok}\n{nieun} # new\n{stem}"
-  with_three_styles(() => {
+  with_files(mine_and_two_lenders, () => {
     write_file("mine.hoek", "# my style\n{giyeok_style}".replace("\n", "\r"))
     write_file("other.hoek", other.replace("\n", "\u{2029}"))
     expect run_command("explain mine.hoek 기니 --borrow other.hoek") == CommandResult { stdout }
@@ -644,7 +651,7 @@ test "a style may mix its line breaks" with scenarios {
 
     """
   split = giyeok.replace("letter ", "letter\u{2028}")
-  with_three_styles(() => {
+  with_files(mine_and_two_lenders, () => {
     write_file("mine.hoek", "# a\r\n{open_layout}\n\r# b\u{85}{split} # c\u{b}# d\u{c}{stem}\r\n")
     expect run_command("explain mine.hoek 기") == CommandResult { stdout }
   })
@@ -652,7 +659,7 @@ test "a style may mix its line breaks" with scenarios {
 
 test "a mistake or a tie after a comment and CR is reported" with scenarios {
   rival = `letter ㄱ open when final none { stroke 0,0 to 90,0 to 90,100 }`
-  with_three_styles(() => {
+  with_files(mine_and_two_lenders, () => {
     write_file("mine.hoek", "{giyeok_style}# note\r  leter ㄴ \{ stroke 0,0 to 0,100 }\n")
     mistaken = run_command("explain mine.hoek 기")
     expect mistaken.exit_code == 1 and mistaken.stdout == ""
@@ -664,15 +671,6 @@ test "a mistake or a tie after a comment and CR is reported" with scenarios {
     expect tied.stderr.contains("tie\n    ㄱ sweeping (line 4)\n    ㄱ open (line 6)\n")
   })
 }
-
-const sweeping_style = """
-  {open_layout}
-  {stem}
-  letter ㅏ \{ draw ㅣ   stroke 50,50 to 100,50 }
-  {giyeok}
-  letter ㄱ sweeping when as initial and vowel ㅏ ㅣ \{ stroke 0,0 to 90,0 to 0,100 }
-
-  """
 
 test "a rule for one syllable needs `as initial` to beat a general one that has it" with scenarios {
   rule = `letter ㄱ ga when initial ㄱ and vowel ㅏ and final none { stroke 0,0 to 90,90 }`
@@ -687,7 +685,7 @@ test "a rule for one syllable needs `as initial` to beat a general one that has 
        2  vowel    ㅣ (line 2)
 
     """
-  with_tool(() => {
+  with_files(small, () => {
     write_file("tied", sweeping_style + rule)
     tied = run_command("explain tied 가")
     expect tied.exit_code == 1 and tied.stdout == ""
@@ -706,7 +704,7 @@ test "a rule with both of two equal conditions joins their tie" with scenarios {
     letter ㅣ stubby when final not none \{ stroke 50,0 to 50,70 }
     letter ㅣ both when final any and final not none \{ stroke 50,0 to 50,60 }
     """
-  with_tool(() => {
+  with_files(small, () => {
     write_file("tied", rules)
     tied = run_command("sheet tied 긱")
     expect tied.exit_code == 1 and tied.stdout == ""
@@ -721,7 +719,7 @@ test "check lists a missing letter before an unused rule, and fails only for the
     + letters.map(letter => "letter {letter} \{ stroke 0,0 to 9,9 }\n").join("")
   gap = "can't draw 긔 긕 긖 긗 긘 긙 and 526 more: no rule for ㅢ applies\n"
   note = "note: spare (line 3) is never used\n"
-  with_tool(() => {
+  with_files(small, () => {
     write_file("complete", complete)
     expect run_command("check complete")
       == CommandResult { stdout: "{note}11,172 of 11,172 syllables can be drawn.\n" }
@@ -736,13 +734,13 @@ test "check lists a missing letter before an unused rule, and fails only for the
 
 test "a set that doesn't fit is refused before a misspelling" with scenarios {
   stderr = "a set of 8 lines doesn't fit on a page, so lower --square, --trace or --blank\n"
-  with_tool(() => {
+  with_files(small, () => {
     expect run_command("copybook small ㄱㅏㄸ --trace 6") == CommandResult { exit_code: 2, stderr }
   })
 }
 
 test "what can't be drawn is reported before an --out that leads to the style" with scenarios {
-  with_tool(() => {
+  with_files(small, () => {
     expect run_command("sheet small 나 -o small")
       == CommandResult { exit_code: 1, stderr: "can't draw 나: no rule for ㄴ applies\n" }
     expect read_file("small") == small_style
@@ -780,7 +778,7 @@ test "a picture of a ring and a fine dot is written exactly" with scenarios {
     </svg>
 
     """
-  with_tool(() => {
+  with_files(small, () => {
     write_file("fine", rules)
     expect run_command("draw fine 이 --square 100.2 --brush 0.2") == CommandResult { stdout }
   })
