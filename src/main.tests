@@ -107,6 +107,15 @@ const sweeping_style = """
 
   """
 
+// Returns each block's ink, with its width and its strokes' rules, in the order that it's drawn.
+fn inks(command: Str) -> List<Text> {
+  drawn = run_command(command)
+  expect drawn.exit_code == 0
+  drawn.stdout.split_text("<g class=\"").list()[1..].map(group => Text(group.cut_text("</g>").0))
+}
+
+// explain, draw and sheet
+
 test "explain names the rules behind each stroke" with scenarios {
   stdout = """
     가 (ㄱㅏ), layout beside (line 1)
@@ -125,119 +134,6 @@ test "explain names the rules behind each stroke" with scenarios {
   })
 }
 
-test "every syllable that can't be drawn is reported, and none is printed" with scenarios {
-  stderr = tie_message
-    + "can't draw 나 니: no rule for ㄴ applies\n"
-    + "can't draw 각 간 갇 갈 감 갑 and 2 more: no layout applies\n"
-  with_files(small, () => {
-    expect run_command("explain small 가거나나니 각간갇갈감갑갓강")
-      == CommandResult { exit_code: 1, stderr }
-  })
-}
-
-test "every rule in a tie is named, by check too, but not one that they beat" with scenarios {
-  extra = `letter ㄱ third when vowel ㅓ ㅜ { draw stem }  letter ㄱ fourth when vowel ㅓ ㅡ { draw stem }`
-  tied = """
-    these rules for ㄱ tie
-        ㄱ slanted (line 4)
-        ㄱ narrow (line 5)
-        ㄱ third (line 9)
-        ㄱ fourth (line 9)
-      Narrow
-    """
-  with_files(small, () => {
-    write_file("tied", small_style + "\n" + extra)
-    expect run_command("explain tied 거").stderr.starts_with("can't draw 거: {tied}")
-    expect run_command("check tied").stdout.contains(tied)
-  })
-}
-
-test "a tie between layouts names them" with scenarios {
-  stderr = """
-    can't draw 가: these layouts tie
-        beside (line 1)
-        again (line 9)
-      Narrow their conditions, or add a rule for just the cases that they share.
-
-    """
-  with_files(small, () => {
-    write_file(
-      "tied",
-      small_style + "\n" + `layout again when final none { draw initial  draw vowel }`,
-    )
-    expect run_command("sheet tied 가") == CommandResult { exit_code: 1, stderr }
-  })
-}
-
-test "bad input has a message and an exit code" with scenarios {
-  with_files(small, () => {
-    write_file("broken", "\npart a \{ strok }")
-    expect run_command("explain broken 가") == CommandResult {
-      exit_code: 1,
-      stderr: "broken:2:10: expected `stroke`, `draw`, `across`, `down` or `}`\n",
-    }
-
-    expect run_command("explain small ㄱㅏㄸ")
-      == CommandResult { exit_code: 1, stderr: "in ㄱㅏㄸ, ㄸ can't end a syllable\n" }
-    expect run_command("explain small", input: " ")
-      == CommandResult { exit_code: 2, stderr: "there are no syllables to draw\n" }
-    expect run_command("explain absent 가")
-      == CommandResult { exit_code: 2, stderr: "absent: no such file or folder\n" }
-    expect run_command("explain small", input: [0xb0, 0xa1])
-      == CommandResult { exit_code: 2, stderr: "standard input isn't UTF-8\n" }
-    expect run_command("draw small 가 --brush wide").exit_code == 2
-  })
-}
-
-test "check reports on the whole style" with scenarios {
-  with_files(small, () => {
-    checked = run_command("check small")
-    expect checked.exit_code == 1 and checked.stderr == ""
-    expect checked.stdout.contains(
-      "can't draw 거 걱 걲 걳 건 걵 and 40 more: these rules for ㄱ tie\n"
-    )
-    expect checked.stdout.ends_with("\n2 of 11,172 syllables can be drawn.\n")
-  })
-}
-
-test "an unused rule is only a note" with scenarios {
-  with_files(small, () => {
-    write_file("spare", "part spare \{}\n" + samples.studio_text)
-    expect run_command("check spare") == CommandResult {
-      stdout: "note: spare (line 1) is never used\n11,172 of 11,172 syllables can be drawn.\n",
-    }
-  })
-}
-
-test "check tells a layout from a part of the same name" with scenarios {
-  rules = `part x {}  layout x when vowel ㅏ and final none { draw initial  draw vowel }`
-    + `  layout y when vowel ㅏ ㅓ and final none { draw initial  draw vowel }`
-    + `  layout z when vowel ㅓ and final none { draw initial  draw vowel }`
-  notes = "note: layout y (line 1) is never used\nnote: x (line 1) is never used\n"
-  with_files(small, () => {
-    write_file("twins", rules + "\n" + samples.studio_text)
-    expect run_command("check twins")
-      == CommandResult { stdout: notes + "11,172 of 11,172 syllables can be drawn.\n" }
-  })
-}
-
-test "a letter whose parts all draw nothing is reported, and not left off the sheet"
-    with scenarios {
-  message = "can't draw 안: ㄴ (line 71) draws nothing\n"
-  with_files(small, () => {
-    write_file(
-      "bare",
-      samples.studio_text
-        + `part foot bare when as final and initial ㅇ and vowel ㅏ and final ㄴ {}`,
-    )
-    expect run_command("sheet bare 아 안") == CommandResult { exit_code: 1, stderr: message }
-    expect run_command("check bare") == CommandResult {
-      exit_code: 1,
-      stdout: message + "11,171 of 11,172 syllables can be drawn.\n",
-    }
-  })
-}
-
 test "draw prints or saves a picture, at the sizes that are asked for" with scenarios {
   with_files(small, () => {
     printed = run_command("draw small 가 --square 90").stdout
@@ -250,16 +146,40 @@ test "draw prints or saves a picture, at the sizes that are asked for" with scen
   })
 }
 
-test "a failed run leaves the files as they were" with scenarios {
+test "a picture of a ring and a fine dot is written exactly" with scenarios {
+  rules = """
+    {open_layout}
+    letter ㅇ \{ stroke 50,0 to 0,100 to 100,100 to 50,0 }
+    letter ㅣ \{ stroke 50,50 to 50,50 }
+    """
+  stdout = """
+    <svg xmlns="http://www.w3.org/2000/svg" width="145.91mm" height="108.2mm" viewBox="0 0 145.91 108.2" font-family="sans-serif" stroke-linecap="round" stroke-linejoin="round">
+    <rect width="100%" height="100%" fill="white"/>
+    <g transform="translate(4 4)">
+    <g fill="none" stroke="#d99" stroke-width="0.2"><rect width="100.2" height="100.2"/>
+    <path d="M50.1 0V100.2M0 50.1H100.2" stroke-width="0.1" stroke-dasharray="0.8 1"/></g>
+    <g class="model" fill="none" stroke="#222" stroke-width="0.2">
+    <path d="M29.6,9.1 L9.1,91.1 L50.1,91.1 L29.6,9.1"><title>1: ㅇ (line 2)</title></path>
+    <path d="M70.6,50.1 L70.6,50.1"><title>2: ㅣ (line 3)</title></path>
+    </g>
+    <g class="arrows" fill="white"><path d="M30.74,13.65 L30.85,13.83 L30.77,13.79 L30.72,13.86Z"/></g>
+    <g class="numbers" fill="white" font-weight="bold" text-anchor="middle">
+    <path d="M62.66,50.1 L69.38,50.1" stroke="#d22" stroke-width="0.6"/>
+    <circle cx="29.6" cy="9.1" r="3.61" fill="#d22"/>
+    <text x="29.6" y="11.18" font-size="5.77">1</text>
+    <circle cx="62.66" cy="50.1" r="3.61" fill="#d22"/>
+    <text x="62.66" y="52.18" font-size="5.77">2</text>
+    </g>
+    </g>
+    <text x="108.2" y="8" font-size="2.8" fill="#555">이 (ㅇㅣ), layout open</text>
+    <text x="108.2" y="12" font-size="2.8" fill="#555">1: ㅇ</text>
+    <text x="108.2" y="16" font-size="2.8" fill="#555">2: ㅣ</text>
+    </svg>
+
+    """
   with_files(small, () => {
-    write_file("out.svg", "last week's")
-    expect run_command("draw small 가거 -o out.svg")
-      == CommandResult { exit_code: 1, stderr: tie_message }
-    expect read_file("out.svg") == "last week's"
-    expect run_command("draw small 가 -o ./small")
-      == CommandResult { exit_code: 2, stderr: "--out would overwrite the style\n" }
-    expect read_file("small") == small_style
-    expect run_command("draw small 가 -o absent/out.svg").exit_code == 3
+    write_file("fine", rules)
+    expect run_command("draw fine 이 --square 100.2 --brush 0.2") == CommandResult { stdout }
   })
 }
 
@@ -270,6 +190,8 @@ test "sheet saves pages to print, unless there's a tie" with scenarios {
     expect run_command("sheet small 가거") == CommandResult { exit_code: 1, stderr: tie_message }
   })
 }
+
+// copybook
 
 test "a plan keeps the text's words, marks and line breaks" with scenarios {
   input = "기린 나가다\n\n  난   ㄱㅣㄹ 가 \nㄷㅏㄹ린다!\n가.\n"
@@ -354,19 +276,10 @@ test "the plan and the pages refuse the same things, and leave the files alone" 
   })
 }
 
-test "copybook doesn't overwrite its style, and says if it can't write" with scenarios {
-  command = each("copybook marked 가", "copybook marked 가 --plan")
-  with_files(marked, () => {
-    expect run_command("{command} -o ./marked")
-      == CommandResult { exit_code: 2, stderr: "--out would overwrite the style\n" }
-    expect run_command("{command} -o absent/out").exit_code == 3
-  })
-}
-
-test "--trace and --blank are whole numbers from 0 to 9" with scenarios {
-  option = "{each("--trace", "--blank")} {each("10", "-1", "1.5", "two")}"
-  with_files(marked, () => {
-    expect run_command("copybook marked 가 --square 10 {option}").exit_code == 2
+test "a set that doesn't fit is refused before a misspelling" with scenarios {
+  stderr = "a set of 8 lines doesn't fit on a page, so lower --square, --trace or --blank\n"
+  with_files(small, () => {
+    expect run_command("copybook small ㄱㅏㄸ --trace 6") == CommandResult { exit_code: 2, stderr }
   })
 }
 
@@ -381,6 +294,165 @@ test "the other commands refuse punctuation, and check says nothing of marks" wi
     expect run_command("check marked") == run_command("check unmarked")
   })
 }
+
+// check
+
+test "check reports on the whole style" with scenarios {
+  with_files(small, () => {
+    checked = run_command("check small")
+    expect checked.exit_code == 1 and checked.stderr == ""
+    expect checked.stdout.contains(
+      "can't draw 거 걱 걲 걳 건 걵 and 40 more: these rules for ㄱ tie\n"
+    )
+    expect checked.stdout.ends_with("\n2 of 11,172 syllables can be drawn.\n")
+  })
+}
+
+test "an unused rule is only a note" with scenarios {
+  with_files(small, () => {
+    write_file("spare", "part spare \{}\n" + samples.studio_text)
+    expect run_command("check spare") == CommandResult {
+      stdout: "note: spare (line 1) is never used\n11,172 of 11,172 syllables can be drawn.\n",
+    }
+  })
+}
+
+test "check lists a missing letter before an unused rule, and fails only for the letter"
+    with scenarios {
+  letters = Set.of(hangul.initials + hangul.vowels + hangul.finals)
+  complete = "{open_layout}\n{closed_layout}\npart spare \{ }\n"
+    + letters.map(letter => "letter {letter} \{ stroke 0,0 to 9,9 }\n").join("")
+  gap = "can't draw 긔 긕 긖 긗 긘 긙 and 526 more: no rule for ㅢ applies\n"
+  note = "note: spare (line 3) is never used\n"
+  with_files(small, () => {
+    write_file("complete", complete)
+    expect run_command("check complete")
+      == CommandResult { stdout: "{note}11,172 of 11,172 syllables can be drawn.\n" }
+
+    write_file("lacking", complete.replace("letter ㅢ", "# letter ㅢ"))
+    expect run_command("check lacking") == CommandResult {
+      exit_code: 1,
+      stdout: "{gap}{note}10,640 of 11,172 syllables can be drawn.\n",
+    }
+  })
+}
+
+test "check tells a layout from a part of the same name" with scenarios {
+  rules = `part x {}  layout x when vowel ㅏ and final none { draw initial  draw vowel }`
+    + `  layout y when vowel ㅏ ㅓ and final none { draw initial  draw vowel }`
+    + `  layout z when vowel ㅓ and final none { draw initial  draw vowel }`
+  notes = "note: layout y (line 1) is never used\nnote: x (line 1) is never used\n"
+  with_files(small, () => {
+    write_file("twins", rules + "\n" + samples.studio_text)
+    expect run_command("check twins")
+      == CommandResult { stdout: notes + "11,172 of 11,172 syllables can be drawn.\n" }
+  })
+}
+
+// Ties, and other syllables that can't be drawn
+
+test "every syllable that can't be drawn is reported, and none is printed" with scenarios {
+  stderr = tie_message
+    + "can't draw 나 니: no rule for ㄴ applies\n"
+    + "can't draw 각 간 갇 갈 감 갑 and 2 more: no layout applies\n"
+  with_files(small, () => {
+    expect run_command("explain small 가거나나니 각간갇갈감갑갓강")
+      == CommandResult { exit_code: 1, stderr }
+  })
+}
+
+test "a letter whose parts all draw nothing is reported, and not left off the sheet"
+    with scenarios {
+  message = "can't draw 안: ㄴ (line 71) draws nothing\n"
+  with_files(small, () => {
+    write_file(
+      "bare",
+      samples.studio_text
+        + `part foot bare when as final and initial ㅇ and vowel ㅏ and final ㄴ {}`,
+    )
+    expect run_command("sheet bare 아 안") == CommandResult { exit_code: 1, stderr: message }
+    expect run_command("check bare") == CommandResult {
+      exit_code: 1,
+      stdout: message + "11,171 of 11,172 syllables can be drawn.\n",
+    }
+  })
+}
+
+test "every rule in a tie is named, by check too, but not one that they beat" with scenarios {
+  extra = `letter ㄱ third when vowel ㅓ ㅜ { draw stem }  letter ㄱ fourth when vowel ㅓ ㅡ { draw stem }`
+  tied = """
+    these rules for ㄱ tie
+        ㄱ slanted (line 4)
+        ㄱ narrow (line 5)
+        ㄱ third (line 9)
+        ㄱ fourth (line 9)
+      Narrow
+    """
+  with_files(small, () => {
+    write_file("tied", small_style + "\n" + extra)
+    expect run_command("explain tied 거").stderr.starts_with("can't draw 거: {tied}")
+    expect run_command("check tied").stdout.contains(tied)
+  })
+}
+
+test "a tie between layouts names them" with scenarios {
+  stderr = """
+    can't draw 가: these layouts tie
+        beside (line 1)
+        again (line 9)
+      Narrow their conditions, or add a rule for just the cases that they share.
+
+    """
+  with_files(small, () => {
+    write_file(
+      "tied",
+      small_style + "\n" + `layout again when final none { draw initial  draw vowel }`,
+    )
+    expect run_command("sheet tied 가") == CommandResult { exit_code: 1, stderr }
+  })
+}
+
+test "a rule for one syllable needs `as initial` to beat a general one that has it" with scenarios {
+  rule = `letter ㄱ ga when initial ㄱ and vowel ㅏ and final none { stroke 0,0 to 90,90 }`
+  stdout = """
+    가 (ㄱㅏ), layout open (line 1)
+       1  initial  ㄱ ga (line 6)
+       2  vowel    ㅏ (line 3) > ㅣ (line 2)
+       3  vowel    ㅏ (line 3)
+
+    기 (ㄱㅣ), layout open (line 1)
+       1  initial  ㄱ sweeping (line 5)
+       2  vowel    ㅣ (line 2)
+
+    """
+  with_files(small, () => {
+    write_file("tied", sweeping_style + rule)
+    tied = run_command("explain tied 가")
+    expect tied.exit_code == 1 and tied.stdout == ""
+    expect tied.stderr.contains("tie\n    ㄱ sweeping (line 5)\n    ㄱ ga (line 6)\n")
+
+    write_file("settled", sweeping_style + rule.replace("when", "when as initial and"))
+    expect run_command("explain settled", input: "ㄱㅏㄱㅣ\n") == CommandResult { stdout }
+  })
+}
+
+test "a rule with both of two equal conditions joins their tie" with scenarios {
+  rules = """
+    {closed_layout}
+    {giyeok}
+    letter ㅣ short when final any \{ stroke 50,0 to 50,80 }
+    letter ㅣ stubby when final not none \{ stroke 50,0 to 50,70 }
+    letter ㅣ both when final any and final not none \{ stroke 50,0 to 50,60 }
+    """
+  with_files(small, () => {
+    write_file("tied", rules)
+    tied = run_command("sheet tied 긱")
+    expect tied.exit_code == 1 and tied.stdout == ""
+    expect tied.stderr.contains("ㅣ short (line 3)\n    ㅣ stubby (line 4)\n    ㅣ both (line 5)\n")
+  })
+}
+
+// --borrow
 
 test "a borrowed syllable has the other style's rules, and its neighbors have mine" with scenarios {
   stdout = """
@@ -440,87 +512,15 @@ test "a syllable with no variant, no layout or a blank letter is borrowed whole"
   })
 }
 
-test "a plan is ruled by my square, and doesn't show what's borrowed" with scenarios {
-  command = "copybook mine.hoek --borrow other.hoek --blank 0 --plan"
-  with_files(mine_and_other, () => {
-    expect run_command(command, input: "가나다! 거 각\n시다\n")
-      == CommandResult { stdout: "page 1\n가나다!\n거_각\npage 2\n시다\n" }
-  })
-}
-
-test "if neither style can draw it, each one's reason is given with its file" with scenarios {
-  stderr = """
-    mine.hoek: can't draw 너: no rule for ㄴ applies
-    mine.hoek: can't draw 걱 먹: no layout applies
-    other.hoek: can't draw 너 걱: no rule for ㅓ applies
-    other.hoek: can't draw 먹: no rule for ㅁ applies
-
-    """
-  command = each("sheet", "copybook", "copybook --plan", "draw", "explain")
-  with_files(mine_and_other, () => {
-    expect run_command("{command} mine.hoek 가 너 나 걱 먹 너 --borrow other.hoek")
-      == CommandResult { exit_code: 1, stderr }
-  })
-}
-
-test "the other style is read right after mine, even if nothing is borrowed" with scenarios {
+test "--borrow changes nothing if my style can draw it all" with scenarios {
   command = each("sheet", "copybook", "draw", "explain")
   with_files(mine_and_other, () => {
-    write_file("broken.hoek", "letter ㄴ \{ stroke 0,0 to 0,101 }\n")
-    broken = run_command("{command} mine.hoek 가 --borrow broken.hoek")
-    expect broken.exit_code == 1 and broken.stderr.starts_with("broken.hoek:1:")
-    expect broken == run_command("{command} broken.hoek 가")
-    expect run_command("{command} mine.hoek 가 --borrow absent.hoek")
-      == CommandResult { exit_code: 2, stderr: "absent.hoek: no such file or folder\n" }
-
-    expect run_command("{command} broken.hoek 가 --borrow absent.hoek") == broken
-    expect run_command("{command} mine.hoek x --borrow broken.hoek") == broken
-    if command != "explain" {
-      expect run_command("{command} mine.hoek 가 --brush 45 --borrow broken.hoek") == broken
+    alone = run_command("{command} mine.hoek 가다거")
+    expect alone.exit_code == 0
+    for file in ["other.hoek", "mine.hoek"] {
+      expect run_command("{command} mine.hoek 가다거 --borrow {file}") == alone
     }
   })
-}
-
-test "--out doesn't overwrite the other style, even if nothing is borrowed" with scenarios {
-  command = "{each("sheet", "copybook", "draw")} mine.hoek {each("나", "가")} --borrow other.hoek"
-  with_files(mine_and_other, () => {
-    expect run_command("{command} -o other.hoek")
-      == CommandResult { exit_code: 2, stderr: "--out would overwrite the style to borrow from\n" }
-    expect run_command("{command} -o mine.hoek")
-      == CommandResult { exit_code: 2, stderr: "--out would overwrite the style\n" }
-    expect read_file("other.hoek") == other_style and read_file("mine.hoek") == my_style
-  })
-}
-
-test "a tie in my style stops the run, though the other style could draw it" with scenarios {
-  stderr = "small: {tie_message}A syllable with a tie in small isn't borrowed.\n"
-  with_files(small, () => {
-    write_file("studio", samples.studio_text)
-    write_file("out", "last week's")
-    for command in ["sheet -o out", "copybook -o out", "copybook --plan", "draw", "explain"] {
-      expect run_command("{command} small 가나거 --borrow studio")
-        == CommandResult { exit_code: 1, stderr }
-      expect run_command("{command} small 가나걱 --borrow studio")
-        == CommandResult { exit_code: 1, stderr: stderr.replace("거", "걱") }
-    }
-
-    expect read_file("out") == "last week's"
-    expect run_command("explain small 가나각 --borrow studio").exit_code == 0
-  })
-}
-
-test "check doesn't borrow" with scenarios {
-  with_files(mine_and_other, () => {
-    refused = run_command("check mine.hoek --borrow other.hoek")
-    expect refused.exit_code == 2 and refused.stdout == ""
-  })
-}
-
-// Returns each block's ink, with its width and its strokes' rules, in the order that it's drawn.
-fn inks(command: Str) -> List<Text> {
-  drawn = run_command(command)
-  expect drawn.exit_code == 0
-  drawn.stdout.split_text("<g class=\"").list()[1..].map(group => Text(group.cut_text("</g>").0))
 }
 
 test "each style's blocks are inked as it would ink them, with my brush and square" with scenarios {
@@ -557,14 +557,140 @@ test "captions, pictures and the key say which blocks are borrowed" with scenari
   })
 }
 
-test "--borrow changes nothing if my style can draw it all" with scenarios {
+test "a plan is ruled by my square, and doesn't show what's borrowed" with scenarios {
+  command = "copybook mine.hoek --borrow other.hoek --blank 0 --plan"
+  with_files(mine_and_other, () => {
+    expect run_command(command, input: "가나다! 거 각\n시다\n")
+      == CommandResult { stdout: "page 1\n가나다!\n거_각\npage 2\n시다\n" }
+  })
+}
+
+test "if neither style can draw it, each one's reason is given with its file" with scenarios {
+  stderr = """
+    mine.hoek: can't draw 너: no rule for ㄴ applies
+    mine.hoek: can't draw 걱 먹: no layout applies
+    other.hoek: can't draw 너 걱: no rule for ㅓ applies
+    other.hoek: can't draw 먹: no rule for ㅁ applies
+
+    """
+  command = each("sheet", "copybook", "copybook --plan", "draw", "explain")
+  with_files(mine_and_other, () => {
+    expect run_command("{command} mine.hoek 가 너 나 걱 먹 너 --borrow other.hoek")
+      == CommandResult { exit_code: 1, stderr }
+  })
+}
+
+test "a tie in my style stops the run, though the other style could draw it" with scenarios {
+  stderr = "small: {tie_message}A syllable with a tie in small isn't borrowed.\n"
+  with_files(small, () => {
+    write_file("studio", samples.studio_text)
+    write_file("out", "last week's")
+    for command in ["sheet -o out", "copybook -o out", "copybook --plan", "draw", "explain"] {
+      expect run_command("{command} small 가나거 --borrow studio")
+        == CommandResult { exit_code: 1, stderr }
+      expect run_command("{command} small 가나걱 --borrow studio")
+        == CommandResult { exit_code: 1, stderr: stderr.replace("거", "걱") }
+    }
+
+    expect read_file("out") == "last week's"
+    expect run_command("explain small 가나각 --borrow studio").exit_code == 0
+  })
+}
+
+test "the other style is read right after mine, even if nothing is borrowed" with scenarios {
   command = each("sheet", "copybook", "draw", "explain")
   with_files(mine_and_other, () => {
-    alone = run_command("{command} mine.hoek 가다거")
-    expect alone.exit_code == 0
-    for file in ["other.hoek", "mine.hoek"] {
-      expect run_command("{command} mine.hoek 가다거 --borrow {file}") == alone
+    write_file("broken.hoek", "letter ㄴ \{ stroke 0,0 to 0,101 }\n")
+    broken = run_command("{command} mine.hoek 가 --borrow broken.hoek")
+    expect broken.exit_code == 1 and broken.stderr.starts_with("broken.hoek:1:")
+    expect broken == run_command("{command} broken.hoek 가")
+    expect run_command("{command} mine.hoek 가 --borrow absent.hoek")
+      == CommandResult { exit_code: 2, stderr: "absent.hoek: no such file or folder\n" }
+
+    expect run_command("{command} broken.hoek 가 --borrow absent.hoek") == broken
+    expect run_command("{command} mine.hoek x --borrow broken.hoek") == broken
+    if command != "explain" {
+      expect run_command("{command} mine.hoek 가 --brush 45 --borrow broken.hoek") == broken
     }
+  })
+}
+
+test "check doesn't borrow" with scenarios {
+  with_files(mine_and_other, () => {
+    refused = run_command("check mine.hoek --borrow other.hoek")
+    expect refused.exit_code == 2 and refused.stdout == ""
+  })
+}
+
+// --out. test/out.sh has the cases that need links or a real file on standard input.
+
+test "a failed run leaves the files as they were" with scenarios {
+  with_files(small, () => {
+    write_file("out.svg", "last week's")
+    expect run_command("draw small 가거 -o out.svg")
+      == CommandResult { exit_code: 1, stderr: tie_message }
+    expect read_file("out.svg") == "last week's"
+    expect run_command("draw small 가 -o ./small")
+      == CommandResult { exit_code: 2, stderr: "--out would overwrite the style\n" }
+    expect read_file("small") == small_style
+    expect run_command("draw small 가 -o absent/out.svg").exit_code == 3
+  })
+}
+
+test "copybook doesn't overwrite its style, and says if it can't write" with scenarios {
+  command = each("copybook marked 가", "copybook marked 가 --plan")
+  with_files(marked, () => {
+    expect run_command("{command} -o ./marked")
+      == CommandResult { exit_code: 2, stderr: "--out would overwrite the style\n" }
+    expect run_command("{command} -o absent/out").exit_code == 3
+  })
+}
+
+test "--out doesn't overwrite the other style, even if nothing is borrowed" with scenarios {
+  command = "{each("sheet", "copybook", "draw")} mine.hoek {each("나", "가")} --borrow other.hoek"
+  with_files(mine_and_other, () => {
+    expect run_command("{command} -o other.hoek")
+      == CommandResult { exit_code: 2, stderr: "--out would overwrite the style to borrow from\n" }
+    expect run_command("{command} -o mine.hoek")
+      == CommandResult { exit_code: 2, stderr: "--out would overwrite the style\n" }
+    expect read_file("other.hoek") == other_style and read_file("mine.hoek") == my_style
+  })
+}
+
+test "what can't be drawn is reported before an --out that leads to the style" with scenarios {
+  with_files(small, () => {
+    expect run_command("sheet small 나 -o small")
+      == CommandResult { exit_code: 1, stderr: "can't draw 나: no rule for ㄴ applies\n" }
+    expect read_file("small") == small_style
+  })
+}
+
+// Bad input and options
+
+test "bad input has a message and an exit code" with scenarios {
+  with_files(small, () => {
+    write_file("broken", "\npart a \{ strok }")
+    expect run_command("explain broken 가") == CommandResult {
+      exit_code: 1,
+      stderr: "broken:2:10: expected `stroke`, `draw`, `across`, `down` or `}`\n",
+    }
+
+    expect run_command("explain small ㄱㅏㄸ")
+      == CommandResult { exit_code: 1, stderr: "in ㄱㅏㄸ, ㄸ can't end a syllable\n" }
+    expect run_command("explain small", input: " ")
+      == CommandResult { exit_code: 2, stderr: "there are no syllables to draw\n" }
+    expect run_command("explain absent 가")
+      == CommandResult { exit_code: 2, stderr: "absent: no such file or folder\n" }
+    expect run_command("explain small", input: [0xb0, 0xa1])
+      == CommandResult { exit_code: 2, stderr: "standard input isn't UTF-8\n" }
+    expect run_command("draw small 가 --brush wide").exit_code == 2
+  })
+}
+
+test "--trace and --blank are whole numbers from 0 to 9" with scenarios {
+  option = "{each("--trace", "--blank")} {each("10", "-1", "1.5", "two")}"
+  with_files(marked, () => {
+    expect run_command("copybook marked 가 --square 10 {option}").exit_code == 2
   })
 }
 
@@ -609,6 +735,8 @@ test "an option that takes no value may be repeated" with scenarios {
       == CommandResult { stdout: "page 1\n기\n" }
   })
 }
+
+// Line breaks in styles
 
 test "a variant after a comment and U+2028 is drawn" with scenarios {
   stdout = """
@@ -669,117 +797,5 @@ test "a mistake or a tie after a comment and CR is reported" with scenarios {
     tied = run_command("explain mine.hoek 기 --borrow b.hoek")
     expect tied.exit_code == 1 and tied.stdout == ""
     expect tied.stderr.contains("tie\n    ㄱ sweeping (line 4)\n    ㄱ open (line 6)\n")
-  })
-}
-
-test "a rule for one syllable needs `as initial` to beat a general one that has it" with scenarios {
-  rule = `letter ㄱ ga when initial ㄱ and vowel ㅏ and final none { stroke 0,0 to 90,90 }`
-  stdout = """
-    가 (ㄱㅏ), layout open (line 1)
-       1  initial  ㄱ ga (line 6)
-       2  vowel    ㅏ (line 3) > ㅣ (line 2)
-       3  vowel    ㅏ (line 3)
-
-    기 (ㄱㅣ), layout open (line 1)
-       1  initial  ㄱ sweeping (line 5)
-       2  vowel    ㅣ (line 2)
-
-    """
-  with_files(small, () => {
-    write_file("tied", sweeping_style + rule)
-    tied = run_command("explain tied 가")
-    expect tied.exit_code == 1 and tied.stdout == ""
-    expect tied.stderr.contains("tie\n    ㄱ sweeping (line 5)\n    ㄱ ga (line 6)\n")
-
-    write_file("settled", sweeping_style + rule.replace("when", "when as initial and"))
-    expect run_command("explain settled", input: "ㄱㅏㄱㅣ\n") == CommandResult { stdout }
-  })
-}
-
-test "a rule with both of two equal conditions joins their tie" with scenarios {
-  rules = """
-    {closed_layout}
-    {giyeok}
-    letter ㅣ short when final any \{ stroke 50,0 to 50,80 }
-    letter ㅣ stubby when final not none \{ stroke 50,0 to 50,70 }
-    letter ㅣ both when final any and final not none \{ stroke 50,0 to 50,60 }
-    """
-  with_files(small, () => {
-    write_file("tied", rules)
-    tied = run_command("sheet tied 긱")
-    expect tied.exit_code == 1 and tied.stdout == ""
-    expect tied.stderr.contains("ㅣ short (line 3)\n    ㅣ stubby (line 4)\n    ㅣ both (line 5)\n")
-  })
-}
-
-test "check lists a missing letter before an unused rule, and fails only for the letter"
-    with scenarios {
-  letters = Set.of(hangul.initials + hangul.vowels + hangul.finals)
-  complete = "{open_layout}\n{closed_layout}\npart spare \{ }\n"
-    + letters.map(letter => "letter {letter} \{ stroke 0,0 to 9,9 }\n").join("")
-  gap = "can't draw 긔 긕 긖 긗 긘 긙 and 526 more: no rule for ㅢ applies\n"
-  note = "note: spare (line 3) is never used\n"
-  with_files(small, () => {
-    write_file("complete", complete)
-    expect run_command("check complete")
-      == CommandResult { stdout: "{note}11,172 of 11,172 syllables can be drawn.\n" }
-
-    write_file("lacking", complete.replace("letter ㅢ", "# letter ㅢ"))
-    expect run_command("check lacking") == CommandResult {
-      exit_code: 1,
-      stdout: "{gap}{note}10,640 of 11,172 syllables can be drawn.\n",
-    }
-  })
-}
-
-test "a set that doesn't fit is refused before a misspelling" with scenarios {
-  stderr = "a set of 8 lines doesn't fit on a page, so lower --square, --trace or --blank\n"
-  with_files(small, () => {
-    expect run_command("copybook small ㄱㅏㄸ --trace 6") == CommandResult { exit_code: 2, stderr }
-  })
-}
-
-test "what can't be drawn is reported before an --out that leads to the style" with scenarios {
-  with_files(small, () => {
-    expect run_command("sheet small 나 -o small")
-      == CommandResult { exit_code: 1, stderr: "can't draw 나: no rule for ㄴ applies\n" }
-    expect read_file("small") == small_style
-  })
-}
-
-test "a picture of a ring and a fine dot is written exactly" with scenarios {
-  rules = """
-    {open_layout}
-    letter ㅇ \{ stroke 50,0 to 0,100 to 100,100 to 50,0 }
-    letter ㅣ \{ stroke 50,50 to 50,50 }
-    """
-  stdout = """
-    <svg xmlns="http://www.w3.org/2000/svg" width="145.91mm" height="108.2mm" viewBox="0 0 145.91 108.2" font-family="sans-serif" stroke-linecap="round" stroke-linejoin="round">
-    <rect width="100%" height="100%" fill="white"/>
-    <g transform="translate(4 4)">
-    <g fill="none" stroke="#d99" stroke-width="0.2"><rect width="100.2" height="100.2"/>
-    <path d="M50.1 0V100.2M0 50.1H100.2" stroke-width="0.1" stroke-dasharray="0.8 1"/></g>
-    <g class="model" fill="none" stroke="#222" stroke-width="0.2">
-    <path d="M29.6,9.1 L9.1,91.1 L50.1,91.1 L29.6,9.1"><title>1: ㅇ (line 2)</title></path>
-    <path d="M70.6,50.1 L70.6,50.1"><title>2: ㅣ (line 3)</title></path>
-    </g>
-    <g class="arrows" fill="white"><path d="M30.74,13.65 L30.85,13.83 L30.77,13.79 L30.72,13.86Z"/></g>
-    <g class="numbers" fill="white" font-weight="bold" text-anchor="middle">
-    <path d="M62.66,50.1 L69.38,50.1" stroke="#d22" stroke-width="0.6"/>
-    <circle cx="29.6" cy="9.1" r="3.61" fill="#d22"/>
-    <text x="29.6" y="11.18" font-size="5.77">1</text>
-    <circle cx="62.66" cy="50.1" r="3.61" fill="#d22"/>
-    <text x="62.66" y="52.18" font-size="5.77">2</text>
-    </g>
-    </g>
-    <text x="108.2" y="8" font-size="2.8" fill="#555">이 (ㅇㅣ), layout open</text>
-    <text x="108.2" y="12" font-size="2.8" fill="#555">1: ㅇ</text>
-    <text x="108.2" y="16" font-size="2.8" fill="#555">2: ㅣ</text>
-    </svg>
-
-    """
-  with_files(small, () => {
-    write_file("fine", rules)
-    expect run_command("draw fine 이 --square 100.2 --brush 0.2") == CommandResult { stdout }
   })
 }

@@ -36,41 +36,7 @@ expect_text err 'no such file or folder'
 expect_exit 0 "$PROGRAM" --help
 expect_text out usage
 
-echo 니 > lesson
-expect_exit 2 "$PROGRAM" sheet small.hoek -o lesson < lesson
-expect_text err '--out would overwrite the syllables'
-expect_text lesson 니
-
-# A script may take a lesson's title first.
-printf 'Lesson 1\n니\n' > titled
-{ read -r title; expect_exit 2 "$PROGRAM" sheet small.hoek -o titled; } < titled
-expect_text titled 'Lesson 1'
-
-# A style on standard input is still called a style.
-expect_exit 2 "$PROGRAM" sheet small.hoek 니 -o small.hoek < small.hoek
-expect_text err '--out would overwrite the style'
-
 # The style to borrow from can be in another folder.
 studio=$(dirname "$0")/../styles/studio.hoek
 expect_exit 0 "$PROGRAM" explain small.hoek 기 --borrow "$studio"
 expect_text out ', borrowed'
-cp "$studio" other.hoek
-
-# No command overwrites a file that it reads, by whatever name, and any other file is replaced.
-for command in sheet draw copybook; do
-  for input in small.hoek other.hoek lesson; do
-    borrow=$([ $input != other.hoek ] || echo --borrow other.hoek)
-    cp $input before
-    ln -sf $input soft
-    ln -f $input hard
-    for name in $input ./$input "$PWD/$input" soft hard; do
-      expect_exit 2 "$PROGRAM" $command small.hoek $borrow -o "$name" < lesson
-      expect_text err '--out would overwrite'
-      cmp before "$name"
-    done
-  done
-
-  cp lesson copied
-  expect_exit 0 "$PROGRAM" $command small.hoek -o copied < lesson
-  expect_text copied '니 (ㄴㅣ)'
-done
