@@ -38,20 +38,15 @@ fn place_number(tracks: [Track], at: Size, placed: [Number], sizes: Sizes) -> Nu
   // A number goes on the first half of its stroke, as early as it can. It avoids other strokes,
   // since a number at a junction could belong to either.
   ring_rule = RingRule(tracks, at, sizes)
-  free = tracks[at].first_half()
-    .filter(spot => has_room(spot, tracks, placed, sizes) and ring_rule.allows(spot))
+  free = tracks[at].first_half().filter(spot => has_room(spot, tracks, placed, ring_rule, sizes))
   if clearest(free, tracks, at, sizes) is some(best)
       and ring_rule.choose(free[best], free) is some(center) {
     return Number { center, way_to_start: none }
   }
 
   start = tracks[at].start
-  beside = spot_beside(
-    start,
-    tracks,
-    sizes,
-    spot => has_room(spot, tracks, placed, sizes) and ring_rule.allows(spot),
-  )
+  beside =
+    spot_beside(start, tracks, sizes, spot => has_room(spot, tracks, placed, ring_rule, sizes))
 
   // If the whole neighborhood is full, a number that overlaps another is better than a missing one.
   center = beside else ring_rule.moved_clear(start)
@@ -78,11 +73,16 @@ fn spot_beside(start: Spot, tracks: [Track], sizes: Sizes, is_usable: fn(Spot) -
   second_best
 }
 
-// Whether a number at `spot` would be apart from the others, and leave some of each stroke showing.
-// Discs that don't touch can't cover a stroke between them, so it's enough to try this one.
-fn has_room(spot: Spot, tracks: [Track], placed: [Number], sizes: Sizes) -> Bool {
+// Whether a number may go at `spot`. In a crowded model, the tests are quickest in this order.
+fn has_room(spot: Spot, tracks: [Track], placed: [Number], rule: RingRule, sizes: Sizes) -> Bool {
   is_free(spot, placed, number_spacing * sizes.number_radius())
-    and not tracks.any(track => track.is_within(sizes.number_radius(), spot))
+    and rule.allows(spot)
+    and not hides_a_stroke(spot, tracks, sizes)
+}
+
+// Discs that don't touch can't cover a stroke between them, so it's enough to try this one.
+fn hides_a_stroke(center: Spot, tracks: [Track], sizes: Sizes) -> Bool {
+  tracks.any(track => track.is_within(sizes.number_radius(), center))
 }
 
 // Whether a spot is at least `distance` from the center of every number.

@@ -8,8 +8,7 @@ import ./track { Track }
 // ring's pointer.
 const room_for_pointer = 1.25
 
-// What a model's rings ask of one stroke's number. `own_start` is none unless that stroke is a
-// ring.
+// What a model's rings ask of one stroke's number. Only a ring has an `own_start`.
 pub type RingRule { own_start: Spot?, other_starts: List<Spot>, radius: F64 }
 
 pub fn RingRule.new(tracks: [Track], own: Size, sizes: Sizes) -> RingRule {
