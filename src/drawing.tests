@@ -1,8 +1,8 @@
 import ./hangul
-import ./paper { Millimeters, Spot }
+import ./paper { Millimeters }
 import ./parser
-import ./samples { Blocks, Sketches, Stretch, percent }
-import ./viewer { Command, Square }
+import ./samples { Blocks }
+import ./viewer { Square }
 
 const sample = """
   layout beside when final none \{ across \{ 3: draw initial  1: draw vowel } }
